@@ -1,0 +1,97 @@
+// Gathers the lines of samples.csv into a history of each sampled tree.
+
+import csv
+import ./blocks { Blocks }
+import ./grading { Grade, Grades }
+import ./sheet { BadRow, Name }
+import ./units { Height, Year }
+
+pub type Status = alive | dead | cut
+
+pub data Measurement { year: Year, height: Height, grade: Grade }
+
+// One planting position in a sampled row.
+pub data Tree {
+  row: Text,
+  measurements: List<Measurement>,  // Oldest first, and at most one in a year.
+  status: Status,
+  status_year: Year,  // When it was last measured, or else first found dead or cut.
+  last_listed: Year,
+}
+
+data SampleRow {
+  block: Name,
+  year: Year,
+  row: Name,
+  tree: Name,
+  status: Text,
+  height: Height?,
+  defects: Text,
+}
+
+SampleRow is csv.Csv
+
+// Returns each block's sampled trees. The lines may come in any order.
+pub fn read(text: Str, blocks: Blocks, grades: Grades) -> List<List<Tree>> {
+  var by_block = List.filled(blocks.all.size, Map<(Text, Text), History>())
+  sheet.each_row<SampleRow>("samples.csv", text, (row, line) => {
+    at = blocks.for_record(row.block, row.year)
+    edit histories = by_block[at]
+    position = (sheet.key(row.row), sheet.key(row.tree))
+    histories.get_or_insert(position, History {}).add(row, line, grades)
+    if histories.size > blocks.all[at].planted {
+      fail BadRow { reason: "\"{row.block}\" has more trees sampled than were planted" }
+    }
+  })
+
+  by_block.map(histories => histories.map((position, history) => history.tree(position.0)))
+}
+
+type Visit { year: Year, status: Status, line: Int }
+
+type History { visits: List<Visit> = [], measurements: List<Measurement> = [] }
+
+fn History.add(edit self, row: SampleRow, line: Int, grades: Grades) {
+  visit = Visit { year: row.year, status: parse_status(row.status), line }
+  for other in @visits { check_consistent(visit, other) }
+  @visits.push(visit)
+
+  if visit.status is :alive {
+    height = row.height else fail BadRow { reason: "a living tree needs a height" }
+    grade = grades.of_tree(sheet.names_in(row.defects))
+    @measurements.push(Measurement { year: row.year, height, grade })
+  }
+}
+
+fn parse_status(cell: Str) -> Status {
+  if cell.is_empty() { return :alive }
+  Status.from_name(sheet.key(cell))
+    else fail BadRow { reason: "\"status\" must be alive, dead, cut or blank" }
+}
+
+fn check_consistent(visit: Visit, other: Visit) {
+  if visit.year == other.year {
+    fail BadRow { reason: "line {other.line} already has this tree in {other.year}" }
+  }
+
+  (earlier, later) = if visit.year < other.year { (visit, other) } else { (other, visit) }
+  if earlier.status is not :alive and later.status is :alive {
+    conflict = "{earlier.status.name} in {earlier.year} but alive in {later.year}"
+    fail BadRow { reason: "this tree is {conflict}; see line {other.line}" }
+  }
+}
+
+fn History.tree(self, row: Str) -> Tree {
+  last = @visits.max_by(visit => visit.year) else panic("a history begins with a visit")
+
+  // A dead tree that's later cleared to a stump is still a loss.
+  first_gone = @visits.filter(visit => visit.status is not :alive).min_by(visit => visit.year)
+  deciding = first_gone else last
+  Tree {
+    row,
+    measurements: @measurements.sorted_by(measurement => measurement.year),
+    status: deciding.status,
+    status_year: deciding.year,
+    last_listed: last.year,
+  }
+}
