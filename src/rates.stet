@@ -1,0 +1,149 @@
+// Learns each block's yearly growth and losses from trees that were measured again.
+
+import ./farm { Farm }
+import ./samples { Tree }
+import ./units { Height, Length }
+
+pub type Percentage = Decimal(2)
+pub type Loss = Percentage where 0 <= it <= 100
+pub type MinTrees = Int where it >= 1
+
+pub data Policy {
+  min_trees: MinTrees,  // A rate isn't learned from fewer.
+  assumed_growth: Height? = none,
+  assumed_loss: Loss? = none,
+}
+
+// Whose trees a rate was learned from, and how many of them.
+pub type Source = own(Int) | species(Int) | farm(Int) | assumed
+
+pub data Rates { growth: Height, growth_source: Source, loss: Loss, loss_source: Source }
+
+pub type Kind = growth | loss
+
+// The whole farm has too few trees to learn a rate from, and none was assumed.
+pub data TooFewTrees { kind: Kind, found: Int, needed: Int }
+
+// Returns each block's rates.
+pub fn learn(farm: Farm, policy: Policy) -> List<Rates> {
+  growths = learn_kind(farm, policy, :growth)
+  losses = learn_kind(farm, policy, :loss)
+  List.filled_by(growths.size, at => Rates {
+    growth: Length.units(growths[at].value),
+    growth_source: growths[at].source,
+    loss: Percentage.units(losses[at].value),
+    loss_source: losses[at].source,
+  })
+}
+
+// The value is in hundredths, of a unit of height or of a percent.
+data Rate { value: Int, source: Source }
+
+fn learn_kind(farm: Farm, policy: Policy, kind: Kind) -> List<Rate> {
+  by_block = farm.samples.map(trees => evidence_of(trees, kind))
+  var by_species = List.filled(farm.blocks.species.size, Evidence {}), whole_farm = Evidence {}
+  for at, block in farm.blocks.all {
+    by_species[block.species].add(by_block[at])
+    whole_farm.add(by_block[at])
+  }
+
+  assumed: Int? = match kind {
+    :growth => policy.assumed_growth?.units
+    :loss => policy.assumed_loss?.units
+  }
+
+  var rates = List<Rate>()
+  for at, block in farm.blocks.all {
+    rate = choose(by_block[at], by_species[block.species], whole_farm, assumed, policy.min_trees)
+      else fail TooFewTrees { kind, found: whole_farm.trees, needed: policy.min_trees }
+    rates.push(rate)
+  }
+
+  rates
+}
+
+fn choose(
+  own: Evidence,
+  species: Evidence,
+  whole_farm: Evidence,
+  assumed: Int?,
+  min_trees: MinTrees,
+) -> Rate? {
+  // A rate always comes from where its source says.
+  claim if result is some(rate) {
+    match rate.source {
+      :own(trees) => rate.value == own.rate() and trees == own.trees
+      :species(trees) => rate.value == species.rate() and trees == species.trees
+      :farm(trees) => rate.value == whole_farm.rate() and trees == whole_farm.trees
+      :assumed => assumed == rate.value
+    }
+  }
+
+  // It passes for the block's own just when enough of the block's trees were measured again.
+  claim (result is some(rate) and rate.source is :own(_)) == (own.trees >= min_trees)
+
+  if own.trees >= min_trees {
+    Rate { value: own.rate(), source: :own(own.trees) }
+  } else if species.trees >= min_trees {
+    Rate { value: species.rate(), source: :species(species.trees) }
+  } else if whole_farm.trees >= min_trees {
+    Rate { value: whole_farm.rate(), source: :farm(whole_farm.trees) }
+  } else {
+    Rate { value: try assumed, source: :assumed }
+  }
+}
+
+// How much some trees changed, in hundredths, and for how long they were followed between them.
+data Evidence { trees: Int = 0, change: Int = 0, half_years: Int = 0 }
+
+fn Evidence.add(edit self, other: Evidence) {
+  @trees += other.trees
+  @change += other.change
+  @half_years += other.half_years
+}
+
+// A hard shearing can leave trees shorter than they were, but they won't go on shrinking.
+fn Evidence.rate(self) -> Int {
+  max(@change, 0).mul_div(2, @half_years, :half_up) else panic("each tree was followed for a while")
+}
+
+fn evidence_of(trees: [Tree], kind: Kind) -> Evidence {
+  var total = Evidence {}
+  for tree in trees {
+    found = match kind {
+      :growth => growth_of(tree)
+      :loss => loss_of(tree)
+    }
+
+    if found is some(evidence) { total.add(evidence) }
+  }
+
+  total
+}
+
+fn growth_of(tree: Tree) -> Evidence? {
+  first = try tree.measurements.first()
+  last = try tree.measurements.last()
+  if first.year == last.year { return none }
+  Evidence {
+    trees: 1,
+    change: last.height.units - first.height.units,
+    half_years: 2 * (last.year - first.year),
+  }
+}
+
+const whole_tree: Loss = 100
+
+fn loss_of(tree: Tree) -> Evidence? {
+  first = try tree.measurements.first()
+  last = try tree.measurements.last()
+  survived = 2 * (last.year - first.year)
+  if tree.status is :dead {
+    // If it was found dead n years after it was last measured, it died in year (n + 1) / 2 on
+    // average.
+    unseen = tree.status_year - last.year + 1
+    return Evidence { trees: 1, change: whole_tree.units, half_years: survived + unseen }
+  }
+
+  if survived == 0 { none } else { Evidence { trees: 1, half_years: survived } }
+}
