@@ -1,0 +1,94 @@
+// Groups of like trees, and the ways that they're cut, die and grow. Trees are always whole.
+
+import ./grading { Grade }
+import ./rates { Rates }
+import ./units { Count, Length }
+
+// The trees of one height and grade in a block.
+pub data Lot { block: Size, grade: Grade, height: Length, trees: Count }
+
+pub spec fn total(lots: [Lot]) -> Int { lots.sum(lot => lot.trees) }
+
+// These are the same lots, and none has gained a tree.
+pub spec fn is_part_of(after: [Lot], before: [Lot]) -> Bool {
+  after.size == before.size and every at in 0..after.size {
+    after[at].trees <= before[at].trees
+      and after[at].block == before[at].block
+      and after[at].grade == before[at].grade
+  }
+}
+
+pub fn count(lots: [Lot]) -> Int {
+  claim result == total(lots)
+
+  lots.sum(lot => lot.trees)
+}
+
+// Returns lots in the same proportions, with this many trees between them. Fractions of a tree
+// carry over to the next lot, so any run of lots, such as a grade, is within one tree of its exact
+// share.
+pub fn scaled(lots: [Lot], trees: Count) -> List<Lot> {
+  require count(lots) > 0
+  claim total(result) == trees
+
+  whole = count(lots)
+  var shares = List<Lot>(), carry = whole / 2
+  for at, lot in lots {
+    invariant 0 <= carry < whole
+    invariant total(shares) * whole + carry == whole / 2 + trees * total(lots[..at])
+
+    due = carry + trees * lot.trees
+    shares.push(Lot { ..lot, trees: due / whole })
+    carry = due % whole
+  }
+
+  shares
+}
+
+// Takes trees evenly from the lots, if they have more than `most`.
+pub fn thin(edit lots: List<Lot>, most: Count) {
+  claim total(lots) == min(total(old lots), most)
+
+  if count(lots) > most { lots = scaled(lots, most) }
+}
+
+// Cuts up to `wanted` trees from the lots at these positions, in that order, and returns how many.
+pub fn cut(edit lots: List<Lot>, positions: [Size], wanted: Count) -> Count {
+  claim is_part_of(lots, old lots)
+  claim total(lots) == total(old lots) - result
+  claim result <= wanted
+
+  var left = wanted
+  for at in positions {
+    invariant is_part_of(lots, old lots)
+    invariant left <= wanted and total(lots) == total(old lots) - (wanted - left)
+
+    if left == 0 { break }
+    taken = min(left, lots[at].trees)
+    lots[at].trees -= taken
+    left -= taken
+  }
+
+  wanted - left
+}
+
+// A loss is in hundredths of a percent.
+const parts_per_tree = 10_000
+
+// Applies a year's losses and growth, from each block's rates. A block's lots have to be next to
+// each other. Its losses are rounded to the nearest tree, and spread over them as in `scaled`.
+pub fn pass_year(edit lots: List<Lot>, by_block: [Rates]) {
+  claim is_part_of(lots, old lots)
+
+  var carry: Size = 0
+  for at in 0..lots.size {
+    invariant is_part_of(lots, old lots)
+
+    block = lots[at].block
+    if at == 0 or lots[at - 1].block != block { carry = parts_per_tree / 2 }
+    due = carry + lots[at].trees * by_block[block].loss.units
+    lots[at].trees -= due / parts_per_tree
+    lots[at].height += by_block[block].growth
+    carry = due % parts_per_tree
+  }
+}
