@@ -19,6 +19,10 @@ pub data Tree {
   last_listed: Year,
 }
 
+pub fn Tree.was_measured_after(self, year: Year) -> Bool {
+  @measurements.any(measurement => measurement.year > year)
+}
+
 data SampleRow {
   block: Name,
   year: Year,

@@ -1,0 +1,63 @@
+// Works out how many of a block's trees are standing, from its records and its sampled rows.
+
+import ./blocks { Harvest }
+import ./samples { Status, Tree }
+import ./units { Count, Year }
+
+pub data Census { known_cut: Int, known_dead: Int, standing: Count }
+
+// The trees planted, less those that either the records or the samples show to be cut or dead.
+pub spec fn ceiling(planted: Int, harvests: [Harvest], trees: [Tree]) -> Int {
+  cut = max(harvests.sum(harvest => harvest.cut), trees.count(tree => tree.status == :cut))
+  dead = max(harvests.sum(harvest => harvest.dead), trees.count(tree => tree.status == :dead))
+  max(planted - cut - dead, 0)
+}
+
+// `surveyed` is the last year in which trees were measured.
+pub fn of_block(planted: Count, harvests: [Harvest], trees: [Tree], surveyed: Year) -> Census {
+  claim result.standing <= ceiling(planted, harvests, trees)
+  claim result.standing <= max(planted - result.known_cut - result.known_dead, 0)
+
+  known_cut = known_gone(harvests, trees, :cut, harvest => harvest.cut)
+  known_dead = known_gone(harvests, trees, :dead, harvest => harvest.dead)
+
+  // A row that hasn't been walked lately would hide the losses since.
+  rows = Set.of(trees.filter(tree => tree.last_listed >= surveyed).map(tree => tree.row))
+  sample = trees.filter(tree => rows.has(tree.row))
+  likely_cut = max(known_cut, expand(sample, :cut, planted))
+  likely_dead = max(known_dead, expand(sample, :dead, planted))
+  seen_alive = sample.count(tree => tree.status is :alive and tree.status_year == surveyed)
+
+  likely = max(planted - likely_cut - likely_dead, seen_alive)
+
+  // A tree that the samples call dead may be in the records as cut, so this can be negative.
+  possible = planted - known_cut - known_dead
+  Census { known_cut, known_dead, standing: min(likely, max(possible, 0)) }
+}
+
+// Returns the fewest trees that can have this status. A sampled tree may be one of those in the
+// records, so it's only added to them if it was measured alive in a later year than they were made.
+fn known_gone(
+  harvests: [Harvest],
+  trees: [Tree],
+  status: Status,
+  recorded: fn(Harvest) -> Int,
+) -> Int {
+  claim result >= harvests.sum(recorded) and result >= trees.count(tree => tree.status == status)
+
+  var known = max(harvests.sum(recorded), trees.count(tree => tree.status == status))
+  for year in Set.of(harvests.map(harvest => harvest.year)) {
+    by_then = harvests.filter(harvest => harvest.year <= year).sum(recorded)
+    since = trees.count(tree => tree.status == status and tree.was_measured_after(year))
+    known = max(known, by_then + since)
+  }
+
+  known
+}
+
+// Returns how many of the block's trees have this status, if it's like the sample.
+fn expand(sample: [Tree], status: Status, planted: Count) -> Int {
+  if sample.is_empty() { return 0 }
+  planted.mul_div(sample.count(tree => tree.status == status), sample.size, :half_up)
+    else panic("a share is no more than the whole")
+}
