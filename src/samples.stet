@@ -23,6 +23,13 @@ pub fn Tree.was_measured_after(self, year: Year) -> Bool {
   @measurements.any(measurement => measurement.year > year)
 }
 
+// Forgets that the tree was found dead or cut after `year`, which is no earlier than its last
+// measurement. Returns none if nothing was known of it by then.
+pub fn Tree.as_of(self, year: Year) -> Tree? {
+  if @status_year <= year { return self }
+  Tree { ..self, status: :alive, status_year: (try @measurements.last()).year }
+}
+
 data SampleRow {
   block: Name,
   year: Year,

@@ -1,0 +1,71 @@
+import ./fixtures { Rows, walk }
+import ./rates { Loss }
+
+// Every block grows by 1 a year.
+fn stocks_of(rows: Rows, loss: Loss = 0) -> List<Stock> {
+  farm = rows.farm()
+  assumed = Rates { growth: 1, growth_source: :assumed, loss, loss_source: :assumed }
+  estimate(farm, List.filled(farm.blocks.all.size, assumed))
+}
+
+// Lists the grade, height and trees of each lot that has any.
+fn Stock.summary(self) -> List<(Int, Length, Int)> {
+  @lots.filter(lot => lot.trees > 0).map(lot => (Int(lot.grade), lot.height, Int(lot.trees)))
+}
+
+test "a sample from this year is expanded to the block" {
+  stock = stocks_of(Rows { samples: walk("A", 2027, "6 7:gap 6 dead 7:rot") })[0]
+  expect stock.summary() == [(0, 6, 400), (1, 7, 200), (3, 7, 200)]
+  expect stock.basis == :measured(4) and stock.surveyed == 2027
+}
+
+test "heights and grades come from the latest year alone" {
+  samples = walk("A", 2024, "3:gap 2") + walk("A", 2027, "6 -")
+  expect stocks_of(Rows { samples })[0].summary() == [(0, 6, 1000)]
+}
+
+test "an older sample grows and suffers losses until the first season" {
+  expect stocks_of(Rows { samples: walk("A", 2025, "4") }, 10)[0].summary() == [(0, 6, 810)]
+}
+
+test "a harvest since the sample took the tallest trees that weren't culls" {
+  rows = Rows { samples: walk("A", 2026, "5 6 7:gap 8:rot"), harvests: "A,2026,300," }
+  expect stocks_of(rows)[0].summary() == [(0, 6, 250), (0, 7, 200), (3, 9, 250)]
+}
+
+test "a harvest before the sample is already in its heights" {
+  rows = Rows { samples: walk("A", 2027, "5 7"), harvests: "A,2026,300," }
+  expect stocks_of(rows)[0].summary() == [(0, 5, 350), (0, 7, 350)]
+}
+
+test "trees written off since the sample count toward that year's losses" {
+  samples = walk("A", 2026, "5 dead")
+  expect stocks_of(Rows { samples, harvests: "A,2026,,20" }, 10)[0].summary() == [(0, 6, 450)]
+  expect stocks_of(Rows { samples, harvests: "A,2026,,200" }, 10)[0].summary() == [(0, 6, 300)]
+}
+
+test "trees already cut or written off in the first season are gone" {
+  rows = Rows { samples: walk("A", 2027, "6 dead"), harvests: "A,2027,100,50" }
+  expect stocks_of(rows, 10)[0].summary() == [(0, 6, 350)]
+}
+
+test "a later walk that measured nothing still counts, and only once" {
+  before = walk("A", 2026, "5 5")
+  expect stocks_of(Rows { samples: before + walk("A", 2027, "dead dead") })[0].summary().is_empty()
+  rows = Rows { samples: before + walk("A", 2027, "cut -"), harvests: "A,2026,500," }
+  expect stocks_of(rows)[0].summary() == [(0, 6, 500)]
+}
+
+test "a block that was never measured grows from planting, with borrowed grades" {
+  stocks = stocks_of(Rows {
+    plantings: "A,Fir,2020,9,\nB,Pine,2020,9,\nC,Fir,2025,100,1.5\nD,Spruce,2026,100,",
+    samples: walk("A", 2027, "6 6:gap") + walk("B", 2027, "6:fork 6:fork"),
+  })
+
+  expect stocks[2].basis is :species_grades and stocks[2].surveyed == 2025
+  expect stocks[2].summary() == [(0, 3.5, 50), (1, 3.5, 50)]
+  expect stocks[3].basis is :farm_grades
+  expect stocks[3].summary() == [(0, 1, 25), (1, 1, 25), (2, 1, 50)]
+}
+
+expect stocks_of(Rows { samples: walk("A", 2027, "dead") }) fails NothingMeasured {}
