@@ -1,0 +1,113 @@
+import ./fixtures { Rows }
+import ./rates { Loss }
+import ./units { Length }
+
+// Block 0 is fir and block 1 is pine. Both grow by 0.5 a year.
+fn three_seasons(orders: Str, stock: [Lot], loss: Loss = 0) -> List<Season> {
+  farm = Rows { plantings: "A,Fir,2020,9,\nB,Pine,2020,9,", orders }.farm()
+  assumed = Rates { growth: 0.5, growth_source: :assumed, loss, loss_source: :assumed }
+  project(farm, [assumed, assumed], stock, 3)
+}
+
+fn fir(trees: Count, height: Length, grade: Size = 0) -> Lot {
+  Lot { block: 0, grade, height, trees }
+}
+
+fn filled(seasons: [Season]) -> List<List<Count>> {
+  seasons.map(season => season.fills.map(fill => fill.trees))
+}
+
+test "trees sold at one size don't grow into the next" {
+  orders = "Ann,Fir,6-7,Premium,70,,2027\nBo,Fir,7-8,Premium,100,2028,"
+  expect filled(three_seasons(orders, [fir(100, 6.5)])) == [[70], [30], [0]]
+  expect filled(three_seasons(orders, [fir(100, 6.5)], loss: 10)) == [[70], [27], [0]]
+}
+
+test "trees grow into a size and out of it" {
+  orders = "Ann,Fir,6-7,Premium,10,,\nBo,Fir,7-8,Premium,10,,"
+  expect filled(three_seasons(orders, [fir(100, 5), fir(100, 7.5)])) == [[0, 10], [0, 0], [10, 0]]
+}
+
+test "a buyer gets the worst grade that they accept, and then the tallest" {
+  stock = [fir(10, 6.9), fir(10, 6.1, 1), fir(10, 6.5, 1), fir(10, 6.5, 2)]
+  unsold = three_seasons("Ann,Fir,6-7,No. 1,15,,", stock)[0].unsold
+  expect unsold.map(lot => lot.trees) == [10, 5, 0, 10]
+}
+
+test "the orders that are listed last go short" {
+  orders = "Ann,Fir,6-7,No. 2,8,,\nBo,Fir,6-7,Premium,8,,"
+  expect filled(three_seasons(orders, [fir(10, 6), fir(50, 6, 3)]))[0] == [8, 2]
+}
+
+type Few = Int where 0 <= it <= 12
+type Bit = Int where 0 <= it <= 1
+type AnyGrade = Int where 0 <= it <= 3
+type SaleGrade = Int where 0 <= it <= 2
+type Quarters = Int where 20 <= it <= 33
+data DrawnLot { block: Bit, grade: AnyGrade, height: Quarters, trees: Few }
+data DrawnOrder { species: Bit, size: Bit, grade: SaleGrade, trees: Few, delay: Bit }
+
+fn project_drawn(drawn_lots: [DrawnLot], drawn_orders: [DrawnOrder]) -> List<Season> {
+  stock = drawn_lots.map(lot => Lot {
+    block: lot.block,
+    grade: lot.grade,
+    height: Length.units(25 * lot.height),
+    trees: lot.trees,
+  })
+
+  lines = drawn_orders.map(order => {
+    product = "{["Fir", "Pine"][order.species]},{["6-7", "7-8"][order.size]}"
+    grade = ["Premium", "No. 1", "No. 2"][order.grade]
+    "Ann,{product},{grade},{order.trees},{2027 + order.delay},"
+  })
+
+  three_seasons(lines.join("\n"), stock)
+}
+
+data ModelTree { lot: Int, species: Int, grade: Int, quarters: Int }
+
+test "the outlook matches a model that sells one tree at a time" (
+  drawn_lots: List<DrawnLot>,
+  drawn_orders: List<DrawnOrder>,
+) {
+  var field = List<ModelTree>()
+  for at, lot in drawn_lots {
+    field.grow_by(lot.trees, ModelTree {
+      lot: at,
+      species: lot.block,
+      grade: lot.grade,
+      quarters: lot.height,
+    })
+  }
+
+  for ahead, season in project_drawn(drawn_lots, drawn_orders) {
+    var expected = List<Int>()
+    for order in drawn_orders.filter(order => order.delay <= ahead) {
+      before = field.size
+      for _ in 0..order.trees {
+        suitable = field.filter(
+          tree => tree.species == order.species
+            and tree.quarters / 4 == 6 + order.size
+            and tree.grade <= order.grade
+        )
+        chosen = suitable.min_by(tree => (-tree.grade, -tree.quarters, tree.lot)) else break
+        _ = field.remove(field.find(chosen) else panic("it came from the field"))
+      }
+
+      expected.push(before - field.size)
+    }
+
+    expect season.fills.map(fill => Int(fill.trees)) == expected
+    for at, lot in season.unsold { expect lot.trees == field.count(tree => tree.lot == at) }
+    for edit tree in field { tree.quarters += 2 }
+  }
+}
+
+test "listing the orders differently can't lessen a season's shortage" (
+  drawn_lots: List<DrawnLot>,
+  drawn_orders: List<DrawnOrder>,
+) {
+  as_listed = project_drawn(drawn_lots, drawn_orders)[0]
+  fussiest_first = project_drawn(drawn_lots, drawn_orders.sorted_by(order => order.grade))[0]
+  expect as_listed.fills.sum(fill => fill.short()) == fussiest_first.fills.sum(fill => fill.short())
+}
