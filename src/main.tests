@@ -1,0 +1,85 @@
+// These run the real main on a simulated machine. The figures were worked out by hand.
+
+import server/scenarios { CommandResult, run_command, write_file }
+import ./fixtures { Rows, walk }
+
+fn with_farm(rows: Rows, scene: fn()) {
+  texts = rows.files()
+  files: [(Str, [u8])] = [
+    ("farm/plantings.csv", texts.plantings.bytes),
+    ("farm/harvests.csv", texts.harvests.bytes),
+    ("farm/samples.csv", texts.samples.bytes),
+    ("farm/grades.csv", texts.grades.bytes),
+    ("farm/sizes.csv", texts.sizes.bytes),
+    ("farm/orders.csv", texts.orders.bytes),
+  ]
+  scenarios.run(main, autostart: false, files: files, scene)
+}
+
+fn small_farm() -> Rows {
+  Rows {
+    plantings: "A,Fir,2020,1000,1\nB,Fir,2026,500,4\nC,Pine,2027,100,1",
+    samples: walk("A", 2026, "5 5 6 6 5") + walk("A", 2027, "6 6:gap 7:gap;fork 7:rot dead"),
+    orders: "Ann,Fir,6-7,No. 1,300,,\nBo,Fir,7-8,No. 2,150,,",
+  }
+}
+
+test "the report has each block's stock, and labels what was borrowed" with scenarios {
+  with_farm(small_farm(), () => {
+    expect run_command("farm --from 2027 --min-trees 4").stdout.ends_with("""
+      ESTIMATED STOCK IN 2027
+      Block  Species  Planted  Cut  Known dead  Standing  Saleable  Height  Based on
+      A      Fir        1,000    -           1       800       600    6.50  4 trees in 2027
+      B      Fir          500    -           -       400         -    5.00  unmeasured, grades from Fir
+      C      Pine         100    -           -       100         -    1.00  unmeasured, grades from the whole farm
+
+      YEARLY GROWTH AND LOSSES
+      Block  Growth  Source                                   Loss  Source
+      A        1.00  own, 4 trees                           20.00%  own, 5 trees
+      B        1.00  borrowed from Fir, 4 trees             20.00%  borrowed from Fir, 5 trees
+      C        1.00  borrowed from the whole farm, 4 trees  20.00%  borrowed from the whole farm, 5 trees
+
+      """)
+  })
+}
+
+test "a farm with too few trees measured again is told how to assume its rates" with scenarios {
+  with_farm(small_farm(), () => {
+    expect run_command("farm --from 2027") == CommandResult {
+      exit_code: 1,
+      stderr: "treecrop: too few trees were measured again to learn the yearly growth "
+        + "(4, and --min-trees is 10); give one with --assume-growth\n",
+    }
+
+    assumed = run_command("farm --from 2027 --assume-growth 0.8 --assume-loss 2.5")
+    expect assumed.stdout.contains("A        0.80  assumed  2.50%  assumed\n")
+  })
+}
+
+test "a mistake in the records exits with 1, and prints no report" with scenarios {
+  with_farm(Rows {}, () => {
+    expect run_command("farm --from 2027 --assume-growth 1 --assume-loss 0") == CommandResult {
+      exit_code: 1,
+      stderr: "treecrop: samples.csv has no living tree to estimate from\n",
+    }
+
+    write_file("farm/harvests.csv", "block,year,cut,dead\nZ,2026,5,")
+    expect run_command("farm --from 2027") == CommandResult {
+      exit_code: 1,
+      stderr: "treecrop: harvests.csv, line 2: the block \"Z\" isn't in plantings.csv\n",
+    }
+  })
+}
+
+test "a bad option or a missing file exits with 2" with scenarios {
+  with_farm(small_farm(), () => {
+    expect run_command("barn") == CommandResult {
+      exit_code: 2,
+      stderr: "treecrop: barn/plantings.csv: no such file or folder\n",
+    }
+
+    for option in ["--from 27", "--min-trees 0", "--assume-loss 101", "--assume-growth -1"] {
+      expect run_command("farm {option}").exit_code == 2
+    }
+  })
+}
