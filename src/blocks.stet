@@ -14,6 +14,10 @@ pub data Block {
   harvests: List<Harvest> = [],
 }
 
+pub fn Block.was_cut_in(self, year: Year) -> Bool {
+  @harvests.any(harvest => harvest.year == year and harvest.cut > 0)
+}
+
 // Trees that were cut or written off, after that year's samples were taken.
 pub data Harvest { year: Year, cut: Count, dead: Count }
 

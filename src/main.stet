@@ -5,6 +5,7 @@ import io
 import system
 import time
 import ./farm { Farm, Files }
+import ./outlook
 import ./rates { Loss, MinTrees, Policy, TooFewTrees }
 import ./report
 import ./sheet { Mistake }
@@ -16,10 +17,13 @@ import ./units { Height, Year }
 data Options {
   folder: cli.File,
   from: Year?,               // the first season (default: this year)
+  seasons: Seasons = 5,      // how many seasons to project
   min_trees: MinTrees = 10,  // the fewest trees measured again to learn a rate from
   assume_growth: Height?,    // yearly growth, if the whole farm has too few such trees
   assume_loss: Loss?,        // yearly loss, if the whole farm has too few such trees
 }
+
+type Seasons = Int where 1 <= it <= 100
 
 Options is cli.Cli {
   folder as "FOLDER",
@@ -53,7 +57,9 @@ fn run(options: Options) -> Text {
   })
 
   stocks = stock.estimate(records, learned)
-  report.text(records, learned, stocks)
+  standing = stocks.flat_map(estimate => estimate.lots)
+  seasons = outlook.project(records, learned, standing, options.seasons)
+  report.text(records, learned, stocks, seasons)
 }
 
 fn read_files(folder: Path) -> Files {

@@ -24,6 +24,70 @@ fn small_farm() -> Rows {
   }
 }
 
+test "the report sets each season's trees against its orders" with scenarios {
+  with_farm(small_farm(), () => {
+    stdout = run_command("farm --from 2027 --seasons 3 --min-trees 4").stdout
+    expect stdout.cut_text("\n\nESTIMATED STOCK").0 == """
+      Seasons that run short: 2028, 2029
+      Unsold trees grow on, and later seasons count on them.
+
+      SEASON 2027: every order is covered
+      Species  Size  Premium  No. 1  No. 2  Saleable  Ordered  Short  Unsold
+      Fir      6-7       200    200      -       400      300      -     100
+      Fir      7-8         -      -    200       200      150      -      50
+
+      SEASON 2028: 210 trees short
+      Species  Size  Premium  No. 1  No. 2  Saleable  Ordered  Short  Unsold
+      Fir      6-7        80     80     80       240      300    140      80  240 on borrowed growth
+      Fir      7-8        80      -      -        80      150     70       -
+
+      Short order  Species  Size  Grade  Ordered  Short
+      Ann          Fir      6-7   No. 1      300    140
+      Bo           Fir      7-8   No. 2      150     70
+
+      SEASON 2029: 386 trees short
+      Species  Size  Premium  No. 1  No. 2  Saleable  Ordered  Short  Unsold
+      Fir      6-7         -      -      -         -      300    300       -
+      Fir      7-8         -      -     64        64      150     86       -  64 on borrowed growth
+
+      Short order  Species  Size  Grade  Ordered  Short
+      Ann          Fir      6-7   No. 1      300    300
+      Bo           Fir      7-8   No. 2      150     86
+      """
+  })
+}
+
+test "heights measured this season don't rest on a borrowed rate" with scenarios {
+  rows = small_farm()
+  with_farm(Rows { ..rows, samples: rows.samples + walk("B", 2027, "6") }, () => {
+    command = "farm --from 2027 --min-trees 4 --seasons"
+    expect not run_command("{command} 1").stdout.contains("on borrowed growth")
+    expect run_command("{command} 2").stdout.contains(" 400 on borrowed growth\n")
+  })
+}
+
+test "the summary warns when the first season's harvest has begun" with scenarios {
+  with_farm(Rows { ..small_farm(), harvests: "A,2027,600,", orders: "" }, () => {
+    expect run_command("farm --from 2027 --min-trees 4").stdout.starts_with("""
+      Seasons that run short: none
+      Unsold trees grow on, and later seasons count on them.
+      Trees already cut in 2027 are left out, but that season's orders count in full.
+
+      SEASON 2027: no orders
+      No trees are saleable.
+      """)
+  })
+}
+
+test "by default it covers five seasons, from this year" with scenarios {
+  with_farm(Rows { plantings: "A,Fir,1960,9,", samples: walk("A", 1961, "1") }, () => {
+    this_year = time.date(Clock.now()).year
+    stdout = run_command("farm --assume-growth 1 --assume-loss 0").stdout
+    expect stdout.lines().filter(line => line.starts_with("SEASON")).join("|")
+      == List.filled_by(5, ahead => "SEASON {this_year + ahead}: no orders").join("|")
+  })
+}
+
 test "the report has each block's stock, and labels what was borrowed" with scenarios {
   with_farm(small_farm(), () => {
     expect run_command("farm --from 2027 --min-trees 4").stdout.ends_with("""
@@ -53,6 +117,7 @@ test "a farm with too few trees measured again is told how to assume its rates" 
 
     assumed = run_command("farm --from 2027 --assume-growth 0.8 --assume-loss 2.5")
     expect assumed.stdout.contains("A        0.80  assumed  2.50%  assumed\n")
+    expect assumed.stdout.contains(" on assumed growth\n")
   })
 }
 
@@ -78,7 +143,9 @@ test "a bad option or a missing file exits with 2" with scenarios {
       stderr: "treecrop: barn/plantings.csv: no such file or folder\n",
     }
 
-    for option in ["--from 27", "--min-trees 0", "--assume-loss 101", "--assume-growth -1"] {
+    for option in [
+      "--from 27", "--seasons 0", "--min-trees 0", "--assume-loss 101", "--assume-growth -1",
+    ] {
       expect run_command("farm {option}").exit_code == 2
     }
   })

@@ -13,6 +13,8 @@ pub fn Fill.short(self) -> Int { @order.trees - @trees }
 // A lot has the same position in both lists, and in every season.
 pub data Season { year: Int, standing: List<Lot>, fills: List<Fill>, unsold: List<Lot> }
 
+pub fn Season.short(self) -> Int { @fills.sum(fill => fill.short()) }
+
 // Positions in the farm's lists of species and sizes.
 pub data Product { species: Size, size: Size }
 

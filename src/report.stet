@@ -3,12 +3,88 @@
 import unicode { Align }
 import ./farm { Farm }
 import ./lots { Lot }
-import ./outlook
+import ./outlook { Season }
 import ./rates { Rates, Source }
 import ./stock { Stock }
+import ./supply { Supply }
 
-pub fn text(farm: Farm, rates: [Rates], stocks: [Stock]) -> Text {
-  [stock_section(farm, stocks), rates_section(farm, rates)].join("\n")
+pub fn text(farm: Farm, rates: [Rates], stocks: [Stock], seasons: [Season]) -> Text {
+  var sections: List<Text> = [summary(farm, seasons)]
+  for season in seasons {
+    supplies = supply.of_season(farm, rates, stocks, season)
+    sections.push(season_heading(season) + supply_table(farm, supplies))
+    if season.short() > 0 { sections.push(short_orders(farm, season)) }
+  }
+
+  sections.push(stock_section(farm, stocks))
+  sections.push(rates_section(farm, rates))
+  sections.join("\n")
+}
+
+fn summary(farm: Farm, seasons: [Season]) -> Text {
+  short_years =
+    seasons.filter_map(season => if season.short() > 0 { "{season.year}" } else { none })
+  var lines = "Seasons that run short: "
+  lines += if short_years.is_empty() { "none" } else { short_years.join(", ") }
+  lines += "\nUnsold trees grow on, and later seasons count on them.\n"
+
+  first = farm.blocks.season
+  if farm.blocks.all.any(block => block.was_cut_in(first)) {
+    lines += "Trees already cut in {first} are left out, but that season's orders count in full.\n"
+  }
+
+  lines
+}
+
+fn season_heading(season: Season) -> Text {
+  if season.fills.is_empty() { return "SEASON {season.year}: no orders\n" }
+  if season.short() == 0 { return "SEASON {season.year}: every order is covered\n" }
+  "SEASON {season.year}: {season.short().with_noun("tree")} short\n"
+}
+
+fn supply_table(farm: Farm, supplies: [Supply]) -> Text {
+  if supplies.is_empty() { return "No trees are saleable.\n" }
+
+  var header: List<Text> = ["Species", "Size"]
+  header += farm.grades.names
+  header += ["Saleable", "Ordered", "Short", "Unsold"]
+  var rows: List<List<Text>> = [header]
+  for line in supplies {
+    var row: List<Text> = [
+      farm.blocks.species[line.product.species],
+      farm.sizes.bands[line.product.size].size,
+    ]
+    counts = line.by_grade + [line.saleable(), line.ordered, line.short, line.unsold()]
+    row += counts.map(number)
+    if line.on_borrowed_growth > 0 {
+      row.push("{number(line.on_borrowed_growth)} on borrowed growth")
+    }
+
+    if line.on_assumed_growth > 0 {
+      row.push("{number(line.on_assumed_growth)} on assumed growth")
+    }
+
+    rows.push(row)
+  }
+
+  columns(rows, names: 2, numbers: header.size - 2)
+}
+
+fn short_orders(farm: Farm, season: Season) -> Text {
+  var rows: List<List<Text>> = [["Short order", "Species", "Size", "Grade", "Ordered", "Short"]]
+  for fill in season.fills {
+    if fill.short() == 0 { continue }
+    rows.push([
+      fill.order.buyer,
+      farm.blocks.species[fill.order.species],
+      farm.sizes.bands[fill.order.size].size,
+      farm.grades.names[fill.order.grade],
+      number(fill.order.trees),
+      number(fill.short()),
+    ])
+  }
+
+  columns(rows, names: 4, numbers: 2)
 }
 
 fn stock_section(farm: Farm, stocks: [Stock]) -> Text {
