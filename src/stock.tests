@@ -69,3 +69,68 @@ test "a block that was never measured grows from planting, with borrowed grades"
 }
 
 expect stocks_of(Rows { samples: walk("A", 2027, "dead") }) fails NothingMeasured {}
+
+type Fate = lives | dies | is_cut
+type Feet = Int where 0 <= it <= 9
+type PastYear = Int where 2023 <= it <= 2026
+type Hundreds = Int where 0 <= it <= 5
+
+// A tree that dies or is cut does so after the walk in `until`.
+data DrawnTree {
+  height: Feet,
+  has_gap: Bool,
+  fate: Fate,
+  until: PastYear,
+  is_in_row_2: Bool,
+  skipped: [Bool; 4],
+}
+
+fn DrawnTree.line(self, place: Int, year: Int) -> Text {
+  cells = if @fate is :lives or year <= @until {
+    ",{@height},{if @has_gap { "gap" } else { "" }}"
+  } else if @fate is :dies {
+    "dead,,"
+  } else {
+    "cut,,"
+  }
+
+  "A,{year},{if @is_in_row_2 { 2 } else { 1 }},{place},{cells}"
+}
+
+test "a block whose every tree was inspected is estimated exactly" (trees: List<DrawnTree>) {
+  living = trees.filter(tree => tree.fate is :lives)
+  if living.is_empty() { return }
+  stock = stocks_of(Rows {
+    plantings: "A,Fir,2020,{trees.size},",
+    harvests: "A,2026,{trees.count(tree => tree.fate is :is_cut)},",
+    samples: List.filled_by(trees.size, at => trees[at].line(at, 2027)).join("\n"),
+  })[0]
+
+  expect lots.count(stock.lots) == living.size
+  for lot in stock.lots {
+    expect lot.trees == living.count(
+      tree => 100 * tree.height == lot.height.units and tree.has_gap == (lot.grade == 1)
+    )
+  }
+}
+
+test "patchy samples stay within the records, whatever the order of their lines" (
+  trees: List<DrawnTree>,
+  cut: (PastYear, Hundreds),
+  dead: (PastYear, Hundreds),
+  loss: Loss,
+) {
+  var lines: List<Text> = ["A,2023,3,1,,2,"], seen_dead = Set<Int>()
+  for at, tree in trees {
+    for year in 2024..=2027 {
+      if tree.skipped[year - 2024] { continue }
+      lines.push(tree.line(at, year))
+      if tree.fate is :dies and year > tree.until { seen_dead.add(at) }
+    }
+  }
+
+  harvests = "A,{cut.0},{100 * cut.1},\nA,{dead.0},,{100 * dead.1}"
+  stock = stocks_of(Rows { harvests, samples: lines.join("\n") }, loss)[0]
+  expect lots.count(stock.lots) <= max(1000 - 100 * cut.1 - max(100 * dead.1, seen_dead.size), 0)
+  expect stocks_of(Rows { harvests, samples: lines.reversed().join("\n") }, loss)[0] == stock
+}
