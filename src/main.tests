@@ -150,3 +150,17 @@ test "a bad option or a missing file exits with 2" with scenarios {
     }
   })
 }
+
+test "the largest numbers that are accepted don't overflow" with scenarios {
+  rows = Rows {
+    plantings: "A,Fir,1000,1000000000,",
+    samples: walk("A", 1000, "0") + walk("A", 1001, "100000"),
+    orders: "Ann,Fir,6-7,No. 1,1000000000,,\nBo,Fir,6-7,No. 1,1000000000,,",
+  }
+
+  with_farm(rows, () => {
+    stdout = run_command("farm --from 9999 --seasons 100 --min-trees 1").stdout
+    expect stdout.contains("SEASON 9999: 2,000,000,000 trees short")
+    expect stdout.contains("1,000,000,000         -  899900000.00  1 tree in 1001")
+  })
+}

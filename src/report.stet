@@ -117,7 +117,9 @@ fn stock_section(farm: Farm, stocks: [Stock]) -> Text {
 fn mean_height(stand: [Lot]) -> Text {
   trees = lots.count(stand)
   if trees == 0 { return "-" }
-  stand.sum(lot => lot.height * lot.trees).div(trees, :half_up).text()
+  var hundredths = 0.0  // An Int could overflow.
+  for lot in stand { hundredths += F64(lot.height.units) * F64(lot.trees) }
+  (hundredths / F64(100 * trees)).to_fixed(2)
 }
 
 fn basis_label(estimate: Stock, species: Str) -> Text {
