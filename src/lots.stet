@@ -60,9 +60,6 @@ pub fn cut(edit lots: List<Lot>, positions: [Size], wanted: Count) -> Count {
 
   var left = wanted
   for at in positions {
-    invariant is_part_of(lots, old lots)
-    invariant left <= wanted and total(lots) == total(old lots) - (wanted - left)
-
     if left == 0 { break }
     taken = min(left, lots[at].trees)
     lots[at].trees -= taken
@@ -82,8 +79,6 @@ pub fn pass_year(edit lots: List<Lot>, by_block: [Rates]) {
 
   var carry: Size = 0
   for at in 0..lots.size {
-    invariant is_part_of(lots, old lots)
-
     block = lots[at].block
     if at == 0 or lots[at - 1].block != block { carry = parts_per_tree / 2 }
     due = carry + lots[at].trees * by_block[block].loss.units

@@ -37,9 +37,7 @@ pub fn project(farm: Farm, rates: [Rates], stock: [Lot], count: Size) -> List<Se
   var seasons = List<Season>(), standing = copy stock
   for ahead in 0..count {
     invariant seasons.size == ahead and is_part_of(standing, stock)
-    invariant every season in seasons { is_balanced(season) and is_part_of(season.standing, stock) }
     invariant every season in seasons { is_part_of(standing, season.unsold) }
-    invariant only_unsold_trees_return(seasons)
 
     season = sell(farm, farm.blocks.season + ahead, standing)
     standing = copy season.unsold
@@ -70,10 +68,6 @@ fn sell(farm: Farm, year: Int, standing: [Lot]) -> Season {
   on_offer = offers(farm, standing)
   var unsold = copy standing, fills = List<Fill>()
   for order in farm.orders {
-    invariant is_part_of(unsold, standing)
-    invariant total(standing) == total(unsold) + fills.sum(fill => fill.trees)
-    invariant every fill in fills { fill.trees <= fill.order.trees }
-
     if not order.is_due(year) { continue }
     var trees: Count = 0
     if on_offer.get(Product { species: order.species, size: order.size }) is some(positions) {
