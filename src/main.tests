@@ -107,6 +107,39 @@ test "the report has each block's stock, and labels what was borrowed" with scen
   })
 }
 
+test "the stock table counts the cut and the dead, in the records or the rows" with scenarios {
+  rows = Rows {
+    plantings: "A,Fir,2020,2000,\nB,Fir,2020,500,\nC,Pine,2020,100,",
+    harvests: "A,2025,1000,30\nA,2026,200,\nC,2026,100,",
+    samples: walk("A", 2027, "5 6")
+      + walk("B", 2027, "7 7:rot cut cut dead")
+      + walk("C", 2026, "6"),
+  }
+
+  with_farm(rows, () => {
+    expect run_command("farm --from 2027 --assume-growth 1 --assume-loss 0").stdout.contains("""
+      Block  Species  Planted    Cut  Known dead  Standing  Saleable  Height  Based on
+      A      Fir        2,000  1,200          30       770       385    5.50  2 trees in 2027
+      B      Fir          500      2           1       200       100    7.00  2 trees in 2027
+      C      Pine         100    100           -         -         -       -  1 tree in 2026
+      """)
+  })
+}
+
+test "a block can borrow its growth and still have its own loss rate" with scenarios {
+  rows = small_farm()
+  samples = rows.samples + walk("B", 2026, "4") + walk("B", 2027, "4.5")
+  with_farm(Rows { ..rows, samples }, () => {
+    expect run_command("farm --from 2027 --min-trees 5").stdout.ends_with("""
+      Block  Growth  Source                                   Loss  Source
+      A        0.90  borrowed from Fir, 5 trees             20.00%  own, 5 trees
+      B        0.90  borrowed from Fir, 5 trees             16.67%  borrowed from Fir, 6 trees
+      C        0.90  borrowed from the whole farm, 5 trees  16.67%  borrowed from the whole farm, 6 trees
+
+      """)
+  })
+}
+
 test "a farm with too few trees measured again is told how to assume its rates" with scenarios {
   with_farm(small_farm(), () => {
     expect run_command("farm --from 2027") == CommandResult {
