@@ -83,7 +83,22 @@ pub fn Band.holds(self, height: Length) -> Bool {
   @from <= height and not (@below is some(below) and below <= height)
 }
 
+// A size includes its lower limit, and not its upper. Claims use this, so that they check `holds`.
+pub spec fn is_in_band(height: Length, band: Band) -> Bool {
+  height >= band.from and if band.below is some(below) { height < below }
+}
+
 pub type Sizes { pub readonly bands: List<Band> = [] }
+  // No height is in two sizes.
+  claim every later in 0..@bands.size {
+    every earlier in 0..later {
+      ends_by(@bands[earlier], @bands[later].from) or ends_by(@bands[later], @bands[earlier].from)
+    }
+  }
+
+spec fn ends_by(band: Band, height: Length) -> Bool {
+  band.below is some(below) and below <= height
+}
 
 pub fn read_sizes(text: Str) -> Sizes {
   var sizes = Sizes {}
@@ -119,5 +134,8 @@ pub fn Sizes.find(self, name: Str) -> Size? {
 
 // Returns a position in `bands`, or none if the farm doesn't sell trees of this height.
 pub fn Sizes.of_height(self, height: Length) -> Size? {
+  claim if result is some(at) { at < @bands.size }
+  claim every at, band in @bands { (result == at) == is_in_band(height, band) }
+
   @bands.find_where(band => band.holds(height))
 }

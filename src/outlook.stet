@@ -1,6 +1,7 @@
 // Projects the farm's stock through the coming seasons, selling to the standing orders in each.
 
 import ./farm { Farm }
+import ./grading
 import ./lots { Lot, is_part_of, total }
 import ./orders { Order }
 import ./rates { Rates }
@@ -18,8 +19,21 @@ pub fn Season.short(self) -> Int { @fills.sum(fill => fill.short()) }
 // Positions in the farm's lists of species and sizes.
 pub data Product { species: Size, size: Size }
 
+// The lot's trees are of this species and size, and aren't culls.
+pub spec fn is_sold_as(farm: Farm, lot: Lot, species: Int, size: Int) -> Bool {
+  farm.blocks.all.get(lot.block) is some(block)
+    and block.species == species
+    and farm.sizes.bands.get(size) is some(band)
+    and grading.is_in_band(lot.height, band)
+    and lot.grade < farm.grades.names.size
+}
+
 // Returns none for a cull, or a height that the farm doesn't sell.
 pub fn product_of(farm: Farm, lot: Lot) -> Product? {
+  claim every product: Product {
+    (result == product) == is_sold_as(farm, lot, product.species, product.size)
+  }
+
   if not farm.grades.can_sell(lot.grade) { return none }
   Product {
     species: farm.blocks.all[lot.block].species,
