@@ -18,6 +18,11 @@ pub spec fn is_part_of(after: [Lot], before: [Lot]) -> Bool {
   }
 }
 
+// The same, and none has grown either.
+pub spec fn is_left_of(after: [Lot], before: [Lot]) -> Bool {
+  is_part_of(after, before) and every at in 0..after.size { after[at].height == before[at].height }
+}
+
 pub fn count(lots: [Lot]) -> Int {
   claim result == total(lots)
 
@@ -54,9 +59,15 @@ pub fn thin(edit lots: List<Lot>, most: Count) {
 
 // Cuts up to `wanted` trees from the lots at these positions, in that order, and returns how many.
 pub fn cut(edit lots: List<Lot>, positions: [Size], wanted: Count) -> Count {
-  claim is_part_of(lots, old lots)
+  claim is_left_of(lots, old lots)
   claim total(lots) == total(old lots) - result
   claim result <= wanted
+
+  // It cuts from no other lot, and only falls short once all of these are empty.
+  claim every at, lot in lots { lot.trees == (old lots)[at].trees or positions.has(at) }
+  claim if result < wanted {
+    every at in positions { at < lots.size and lots[at].trees == 0 }
+  }
 
   var left = wanted
   for at in positions {

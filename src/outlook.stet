@@ -2,7 +2,7 @@
 
 import ./farm { Farm }
 import ./grading
-import ./lots { Lot, is_part_of, total }
+import ./lots { Lot, is_left_of, is_part_of, total }
 import ./orders { Order }
 import ./rates { Rates }
 import ./units { Count }
@@ -12,7 +12,14 @@ pub data Fill { order: Order, trees: Count }
 pub fn Fill.short(self) -> Int { @order.trees - @trees }
 
 // A lot has the same position in both lists, and in every season.
-pub data Season { year: Int, standing: List<Lot>, fills: List<Fill>, unsold: List<Lot> }
+pub data Season {
+  year: Int,
+  standing: List<Lot>,
+  fills: List<Fill>,
+  unsold: List<Lot>,
+  // The lots before each fill and after the last, so that claims can say where its trees came from.
+  stages: ProofOnly<List<List<Lot>>>,
+}
 
 pub fn Season.short(self) -> Int { @fills.sum(fill => fill.short()) }
 
@@ -48,6 +55,12 @@ pub fn project(farm: Farm, rates: [Rates], stock: [Lot], count: Size) -> List<Se
   // Trees projected as sold in one season never appear in a later one.
   claim only_unsold_trees_return(result)
 
+  claim every season in result {
+    has_every_due_order(farm, season)
+      and sells_only_what_suits(farm, season)
+      and is_short_only_when_sold_out(farm, season.fills, season.unsold)
+  }
+
   var seasons = List<Season>(), standing = copy stock
   for ahead in 0..count {
     invariant seasons.size == ahead and is_part_of(standing, stock)
@@ -75,38 +88,159 @@ spec fn only_unsold_trees_return(seasons: [Season]) -> Bool {
   }
 }
 
+spec fn has_every_due_order(farm: Farm, season: Season) -> Bool {
+  season.fills.map(fill => fill.order) == farm.orders.filter(order => order.is_due(season.year))
+}
+
+// The lot is of the species and size ordered, at that grade or better.
+spec fn suits(farm: Farm, lot: Lot, order: Order) -> Bool {
+  is_sold_as(farm, lot, order.species, order.size) and lot.grade <= order.grade
+}
+
+// Each buyer in turn is promised trees that leave lots which suit their order.
+spec fn sells_only_what_suits(farm: Farm, season: Season) -> Bool {
+  season.stages.size == season.fills.size + 1
+    and season.stages[0] == season.standing
+    and season.stages[season.fills.size] == season.unsold
+    and every at, fill in season.fills {
+      is_cut_for(farm, fill, season.stages[at], season.stages[at + 1])
+    }
+}
+
+spec fn is_cut_for(farm: Farm, fill: Fill, before: [Lot], after: [Lot]) -> Bool {
+  is_left_of(after, before)
+    and total(before) - total(after) == fill.trees
+    and every at, lot in before { after[at].trees == lot.trees or suits(farm, lot, fill.order) }
+}
+
+// No order is called short while a tree that would fill it is left standing.
+spec fn is_short_only_when_sold_out(farm: Farm, fills: [Fill], unsold: [Lot]) -> Bool {
+  every fill in fills {
+    every lot in unsold {
+      if fill.trees < fill.order.trees and suits(farm, lot, fill.order) { lot.trees == 0 }
+    }
+  }
+}
+
 // Fills the orders in the order that they're listed.
 fn sell(farm: Farm, year: Int, standing: [Lot]) -> Season {
-  claim result.standing == standing and is_balanced(result)
+  claim result.year == year and result.standing == standing and is_balanced(result)
+  claim has_every_due_order(farm, result)
+  claim sells_only_what_suits(farm, result)
+  claim is_short_only_when_sold_out(farm, result.fills, result.unsold)
 
   on_offer = offers(farm, standing)
   var unsold = copy standing, fills = List<Fill>()
-  for order in farm.orders {
-    if not order.is_due(year) { continue }
-    var trees: Count = 0
-    if on_offer.get(Product { species: order.species, size: order.size }) is some(positions) {
-      too_poor = positions.partition_point(at => standing[at].grade > order.grade)
-      trees = lots.cut(edit unsold, positions[too_poor..], order.trees)
-    }
+  spec var stages: List<List<Lot>> = [unsold]
+  for done, order in farm.orders {
+    invariant is_left_of(unsold, standing)
+    invariant fills.map(fill => fill.order)
+      == farm.orders[..done].filter(listed => listed.is_due(year))
+    invariant stages.size == fills.size + 1
+      and stages[0] == standing
+      and stages[fills.size] == unsold
+    invariant every at, fill in fills { is_cut_for(farm, fill, stages[at], stages[at + 1]) }
+    invariant is_short_only_when_sold_out(farm, fills, unsold)
 
-    fills.push(Fill { order, trees })
+    if not order.is_due(year) { continue }
+    fills.push(fill_order(proof_only(farm), on_offer, edit unsold, order))
+    spec stages = stages + [unsold]
   }
 
-  Season { year, standing, fills, unsold }
+  Season { year, standing, fills, unsold, stages: proof_only(stages) }
 }
 
-// Returns the positions of each product's lots, in the order that they're sold. The worst grade
-// goes first, which saves better trees for buyers who insist on them. Within a grade it's the
-// tallest, which is the nearest to outgrowing its size.
-fn offers(farm: Farm, standing: [Lot]) -> Map<Product, List<Size>> {
-  var by_product = Map<Product, List<Size>>()
-  for at, lot in standing {
-    if product_of(farm, lot) is some(product) { by_product.get_or_insert(product, []).push(at) }
+fn fill_order(
+  farm: ProofOnly<Farm>,
+  on_offer: Offers,
+  edit unsold: List<Lot>,
+  order: Order,
+) -> Fill {
+  proved require are_offers_of(farm, unsold, on_offer)
+  claim result.order == order and result.trees <= order.trees
+  claim is_cut_for(farm, result, old unsold, unsold)
+  claim if result.trees < order.trees {
+    every lot in unsold {
+      if suits(farm, lot, order) { lot.trees == 0 }
+    }
   }
 
+  claim are_offers_of(farm, unsold, on_offer)
+
+  positions = on_offer.get(Product { species: order.species, size: order.size })
+    else return Fill { order, trees: 0 }
+  too_poor = positions.partition_point(at => unsold[at].grade > order.grade)
+  Fill { order, trees: lots.cut(edit unsold, positions[too_poor..], order.trees) }
+}
+
+type Offers = Map<Product, List<Size>>
+
+// Each product lists all of its lots and no others, with the worst grades first.
+spec fn are_offers_of(farm: Farm, stand: [Lot], on_offer: Offers) -> Bool {
+  every product: Product {
+    lists_product(farm, stand, product, listed_for(on_offer, product))
+      and is_worst_first(stand, listed_for(on_offer, product))
+  }
+}
+
+spec fn listed_for(on_offer: Offers, product: Product) -> [Size] { on_offer.get(product) else [] }
+
+spec fn lists_product(farm: Farm, stand: [Lot], product: Product, positions: [Size]) -> Bool {
+  (every at in positions { at < stand.size }) and every at, lot in stand {
+    positions.has(at) == is_sold_as(farm, lot, product.species, product.size)
+  }
+}
+
+spec fn is_worst_first(stand: [Lot], positions: [Size]) -> Bool {
+  every later in 0..positions.size {
+    every earlier in 0..later {
+      stand[positions[earlier]].grade >= stand[positions[later]].grade
+    }
+  }
+}
+
+// Returns the positions of each product's lots, in the order that they're sold.
+fn offers(farm: Farm, standing: [Lot]) -> Offers {
+  claim are_offers_of(farm, standing, result)
+
+  var by_product = positions_by_product(farm, standing)
+  spec unsorted = by_product
   for _, edit positions in by_product {
-    positions.sort_by(at => (-standing[at].grade, -standing[at].height.units))
+    invariant every product: Product { by_product.has(product) == unsorted.has(product) }
+    invariant every product, listed in by_product {
+      lists_product(farm, standing, product, listed)
+        and (_rest.has(product) or is_worst_first(standing, listed))
+    }
+
+    sort_for_sale(edit positions, standing)
   }
 
   by_product
+}
+
+fn positions_by_product(farm: Farm, standing: [Lot]) -> Offers {
+  claim every product: Product {
+    lists_product(farm, standing, product, listed_for(result, product))
+  }
+
+  var by_product = Map<Product, List<Size>>()
+  for at, lot in standing {
+    invariant every product: Product {
+      lists_product(farm, standing[..at], product, listed_for(by_product, product))
+    }
+
+    if product_of(farm, lot) is some(product) { by_product.get_or_insert(product, []).push(at) }
+  }
+
+  by_product
+}
+
+// The worst grade goes first, which saves better trees for buyers who insist on them. Within a
+// grade it's the tallest, which is the nearest to outgrowing its size.
+fn sort_for_sale(edit positions: List<Size>, standing: [Lot]) {
+  proved require every at in positions { at < standing.size }
+  claim is_permutation(positions, old positions)
+  claim is_worst_first(standing, positions)
+
+  positions.sort_by(at => (-standing[at].grade, -standing[at].height.units))
 }
