@@ -23,6 +23,11 @@ pub spec fn is_left_of(after: [Lot], before: [Lot]) -> Bool {
   is_part_of(after, before) and every at in 0..after.size { after[at].height == before[at].height }
 }
 
+// `share` is less than one tree away from `trees * part / whole`.
+pub spec fn is_share(share: Int, trees: Int, part: Int, whole: Int) -> Bool {
+  -whole < share * whole - trees * part < whole
+}
+
 pub fn count(lots: [Lot]) -> Int {
   claim result == total(lots)
 
@@ -83,10 +88,19 @@ pub fn cut(edit lots: List<Lot>, positions: [Size], wanted: Count) -> Count {
 // A loss is in hundredths of a percent.
 const parts_per_tree = 10_000
 
+// Each lot has grown by its block's rate, and lost its block's share of trees to within one tree.
+pub spec fn is_a_year_on(after: [Lot], before: [Lot], by_block: [Rates]) -> Bool {
+  is_part_of(after, before) and every at, lot in before {
+    by_block.get(lot.block) is some(rates)
+      and after[at].height.units == lot.height.units + rates.growth.units
+      and is_share(lot.trees - after[at].trees, lot.trees, rates.loss.units, 100 * 100)
+  }
+}
+
 // Applies a year's losses and growth, from each block's rates. A block's lots have to be next to
 // each other. Its losses are rounded to the nearest tree, and spread over them as in `scaled`.
 pub fn pass_year(edit lots: List<Lot>, by_block: [Rates]) {
-  claim is_part_of(lots, old lots)
+  claim is_a_year_on(lots, old lots, by_block)
 
   var carry: Size = 0
   for at in 0..lots.size {

@@ -52,6 +52,10 @@ pub fn project(farm: Farm, rates: [Rates], stock: [Lot], count: Size) -> List<Se
   claim result.size == count
   claim every season in result { is_balanced(season) and is_part_of(season.standing, stock) }
 
+  // It starts from the whole stock, and all that happens between seasons is growth and losses.
+  claim every ahead, season in result { season.year == farm.blocks.season + ahead }
+  claim every ahead, season in result { comes_next(season.standing, result[..ahead], stock, rates) }
+
   // Trees projected as sold in one season never appear in a later one.
   claim only_unsold_trees_return(result)
 
@@ -64,6 +68,7 @@ pub fn project(farm: Farm, rates: [Rates], stock: [Lot], count: Size) -> List<Se
   var seasons = List<Season>(), standing = copy stock
   for ahead in 0..count {
     invariant seasons.size == ahead and is_part_of(standing, stock)
+    invariant comes_next(standing, seasons, stock, rates)
     invariant every season in seasons { is_part_of(standing, season.unsold) }
 
     season = sell(farm, farm.blocks.season + ahead, standing)
@@ -73,6 +78,11 @@ pub fn project(farm: Farm, rates: [Rates], stock: [Lot], count: Size) -> List<Se
   }
 
   seasons
+}
+
+spec fn comes_next(standing: [Lot], earlier: [Season], stock: [Lot], rates: [Rates]) -> Bool {
+  previous = earlier.last() else return standing == stock
+  lots.is_a_year_on(standing, previous.unsold, rates)
 }
 
 // Every tree that's promised to a buyer has left the field, and nobody gets more than they ordered.
