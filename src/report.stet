@@ -49,25 +49,38 @@ fn supply_table(farm: Farm, supplies: [Supply]) -> Text {
   header += farm.grades.names
   header += ["Saleable", "Ordered", "Short", "Unsold"]
   var rows: List<List<Text>> = [header]
-  for line in supplies {
-    var row: List<Text> = [
-      farm.blocks.species[line.product.species],
-      farm.sizes.bands[line.product.size].size,
-    ]
-    counts = line.by_grade + [line.saleable(), line.ordered, line.short, line.unsold()]
-    row += counts.map(number)
-    if line.on_borrowed_growth > 0 {
-      row.push("{number(line.on_borrowed_growth)} on borrowed growth")
-    }
+  for line in supplies { rows.push(supply_row(farm, line)) }
+  columns(rows, names: 2, numbers: header.size - 2)
+}
 
-    if line.on_assumed_growth > 0 {
-      row.push("{number(line.on_assumed_growth)} on assumed growth")
-    }
-
-    rows.push(row)
+fn supply_row(farm: Farm, line: Supply) -> List<Text> {
+  claim if line.on_borrowed_growth > 0 {
+    has_label(result, line.on_borrowed_growth, " on borrowed growth")
   }
 
-  columns(rows, names: 2, numbers: header.size - 2)
+  claim if line.on_assumed_growth > 0 {
+    has_label(result, line.on_assumed_growth, " on assumed growth")
+  }
+
+  var row: List<Text> = [
+    farm.blocks.species[line.product.species],
+    farm.sizes.bands[line.product.size].size,
+  ]
+  counts = line.by_grade + [line.saleable(), line.ordered, line.short, line.unsold()]
+  row += counts.map(number)
+  if line.on_borrowed_growth > 0 {
+    row.push("{number(line.on_borrowed_growth)} on borrowed growth")
+  }
+
+  if line.on_assumed_growth > 0 {
+    row.push("{number(line.on_assumed_growth)} on assumed growth")
+  }
+
+  row
+}
+
+spec fn has_label(row: [Text], trees: Int, words: [u8]) -> Bool {
+  any cell in row { cell.bytes == decimal_with_commas(trees) + words }
 }
 
 fn short_orders(farm: Farm, season: Season) -> Text {

@@ -1,8 +1,9 @@
 // Adds up a season's trees and orders by species and size.
 
 import ./farm { Farm }
+import ./lots { Lot }
 import ./outlook { Product, Season }
-import ./rates { Rates }
+import ./rates { Rates, Source }
 import ./stock { Stock }
 
 pub data Supply {
@@ -21,8 +22,19 @@ pub fn Supply.unsold(self) -> Int { @saleable() - (@ordered - @short) }
 
 // Leaves out a product that has neither trees nor orders.
 pub fn of_season(farm: Farm, rates: [Rates], stocks: [Stock], season: Season) -> List<Supply> {
+  claim every supply in result {
+    is_labeled(supply, farm, rates, stocks, season.year, season.standing)
+  }
+
   var supplies = Map<Product, Supply>()
-  for lot in season.standing {
+  for at, lot in season.standing {
+    invariant every product, supply in supplies {
+      supply.product == product
+        and is_labeled(supply, farm, rates, stocks, season.year, season.standing[..at])
+    }
+
+    invariant has_every_product(supplies, farm, season.standing[..at])
+
     if lot.trees == 0 { continue }
     product = outlook.product_of(farm, lot) else continue
     edit supply = supplies.get_or_insert_by(product, () => empty(farm, product))
@@ -36,6 +48,13 @@ pub fn of_season(farm: Farm, rates: [Rates], stocks: [Stock], season: Season) ->
   }
 
   for fill in season.fills {
+    invariant every product, supply in supplies {
+      supply.product == product
+        and is_labeled(supply, farm, rates, stocks, season.year, season.standing)
+    }
+
+    invariant has_every_product(supplies, farm, season.standing)
+
     product = Product { species: fill.order.species, size: fill.order.size }
     edit supply = supplies.get_or_insert_by(product, () => empty(farm, product))
     supply.ordered += fill.order.trees
@@ -47,4 +66,48 @@ pub fn of_season(farm: Farm, rates: [Rates], stocks: [Stock], season: Season) ->
 
 fn empty(farm: Farm, product: Product) -> Supply {
   Supply { product, by_grade: List.filled(farm.grades.names.size, 0) }
+}
+
+// The labels count just those of the product's trees that have grown at a borrowed or assumed rate.
+spec fn is_labeled(
+  supply: Supply,
+  farm: Farm,
+  rates: [Rates],
+  stocks: [Stock],
+  year: Int,
+  standing: [Lot],
+) -> Bool {
+  borrowed = trees_where(
+    supply.product,
+    farm,
+    standing,
+    lot => grown_on(lot, rates, stocks, year) is some(:species(_) | :farm(_)),
+  )
+  assumed = trees_where(
+    supply.product,
+    farm,
+    standing,
+    lot => grown_on(lot, rates, stocks, year) is some(:assumed),
+  )
+  supply.on_borrowed_growth == borrowed and supply.on_assumed_growth == assumed
+}
+
+// The source of the growth that's in a lot's height. There's none in the year that it was measured.
+spec fn grown_on(lot: Lot, rates: [Rates], stocks: [Stock], year: Int) -> Source? {
+  if (try stocks.get(lot.block)).surveyed == year { return none }
+  rates.get(lot.block)?.growth_source
+}
+
+spec fn trees_where(product: Product, farm: Farm, standing: [Lot], counts: fn(Lot) -> Bool) -> Int {
+  standing.sum(lot => if counts(lot) { trees_of(farm, lot, product) } else { 0 })
+}
+
+spec fn trees_of(farm: Farm, lot: Lot, product: Product) -> Int {
+  if outlook.is_sold_as(farm, lot, product.species, product.size) { lot.trees } else { 0 }
+}
+
+spec fn has_every_product(supplies: Map<Product, Supply>, farm: Farm, standing: [Lot]) -> Bool {
+  every product: Product {
+    supplies.has(product) or every lot in standing { trees_of(farm, lot, product) == 0 }
+  }
 }
