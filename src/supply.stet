@@ -2,7 +2,7 @@
 
 import ./farm { Farm }
 import ./lots { Lot }
-import ./outlook { Product, Season }
+import ./outlook { Fill, Product, Season }
 import ./rates { Rates, Source }
 import ./stock { Stock }
 
@@ -26,34 +26,30 @@ pub fn of_season(farm: Farm, rates: [Rates], stocks: [Stock], season: Season) ->
     is_labeled(supply, farm, rates, stocks, season.year, season.standing)
   }
 
-  var supplies = Map<Product, Supply>()
-  for at, lot in season.standing {
-    invariant every product, supply in supplies {
-      supply.product == product
-        and is_labeled(supply, farm, rates, stocks, season.year, season.standing[..at])
-    }
-
-    invariant has_every_product(supplies, farm, season.standing[..at])
-
-    if lot.trees == 0 { continue }
-    product = outlook.product_of(farm, lot) else continue
-    edit supply = supplies.get_or_insert_by(product, () => empty(farm, product))
-    supply.by_grade[lot.grade] += lot.trees
-    if season.year == stocks[lot.block].surveyed { continue }
-    match rates[lot.block].growth_source {
-      :own(_) => {}
-      :species(_) | :farm(_) => supply.on_borrowed_growth += lot.trees
-      :assumed => supply.on_assumed_growth += lot.trees
-    }
+  // Each line adds up its product's trees and orders, and no saleable tree or order is left out.
+  claim every supply in result {
+    counts_grades(supply, farm, season.standing) and counts_orders(supply, season.fills)
   }
 
-  for fill in season.fills {
+  claim every product: Product {
+    (any supply in result { supply.product == product })
+      or has_no_trees(product, farm, season.standing) and has_no_orders(product, season.fills)
+  }
+
+  var supplies = count_trees(farm, rates, stocks, season)
+  for at, fill in season.fills {
     invariant every product, supply in supplies {
       supply.product == product
         and is_labeled(supply, farm, rates, stocks, season.year, season.standing)
     }
 
-    invariant has_every_product(supplies, farm, season.standing)
+    invariant every _, supply in supplies { counts_grades(supply, farm, season.standing) }
+    invariant every _, supply in supplies { counts_orders(supply, season.fills[..at]) }
+    invariant every product: Product {
+      supplies.has(product)
+        or has_no_trees(product, farm, season.standing)
+          and has_no_orders(product, season.fills[..at])
+    }
 
     product = Product { species: fill.order.species, size: fill.order.size }
     edit supply = supplies.get_or_insert_by(product, () => empty(farm, product))
@@ -62,6 +58,53 @@ pub fn of_season(farm: Farm, rates: [Rates], stocks: [Stock], season: Season) ->
   }
 
   supplies.values().sorted_by(supply => (supply.product.species, supply.product.size))
+}
+
+fn count_trees(
+  farm: Farm,
+  rates: [Rates],
+  stocks: [Stock],
+  season: Season,
+) -> Map<Product, Supply> {
+  claim every product, supply in result {
+    supply.product == product
+      and counts_orders(supply, [])
+      and counts_grades(supply, farm, season.standing)
+      and is_labeled(supply, farm, rates, stocks, season.year, season.standing)
+  }
+
+  claim every product: Product {
+    result.has(product) or has_no_trees(product, farm, season.standing)
+  }
+
+  var supplies = Map<Product, Supply>()
+  for at, lot in season.standing {
+    invariant every product, supply in supplies {
+      supply.product == product
+        and counts_orders(supply, [])
+        and counts_grades(supply, farm, season.standing[..at])
+        and is_labeled(supply, farm, rates, stocks, season.year, season.standing[..at])
+    }
+
+    invariant every product: Product {
+      supplies.has(product) or has_no_trees(product, farm, season.standing[..at])
+    }
+
+    if lot.trees == 0 { continue }
+    product = outlook.product_of(farm, lot) else continue
+    edit supply = supplies.get_or_insert_by(product, () => empty(farm, product))
+    prove counts_grades(supply, farm, season.standing[..at])
+    supply.by_grade[lot.grade] += lot.trees
+    prove counts_grades(supply, farm, season.standing[..at + 1])
+    if season.year == stocks[lot.block].surveyed { continue }
+    match rates[lot.block].growth_source {
+      :own(_) => {}
+      :species(_) | :farm(_) => supply.on_borrowed_growth += lot.trees
+      :assumed => supply.on_assumed_growth += lot.trees
+    }
+  }
+
+  supplies
 }
 
 fn empty(farm: Farm, product: Product) -> Supply {
@@ -106,8 +149,26 @@ spec fn trees_of(farm: Farm, lot: Lot, product: Product) -> Int {
   if outlook.is_sold_as(farm, lot, product.species, product.size) { lot.trees } else { 0 }
 }
 
-spec fn has_every_product(supplies: Map<Product, Supply>, farm: Farm, standing: [Lot]) -> Bool {
-  every product: Product {
-    supplies.has(product) or every lot in standing { trees_of(farm, lot, product) == 0 }
+spec fn counts_grades(supply: Supply, farm: Farm, standing: [Lot]) -> Bool {
+  supply.by_grade.size == farm.grades.names.size and every grade, trees in supply.by_grade {
+    trees == trees_where(supply.product, farm, standing, lot => lot.grade == grade)
   }
+}
+
+spec fn has_no_trees(product: Product, farm: Farm, standing: [Lot]) -> Bool {
+  every lot in standing { trees_of(farm, lot, product) == 0 }
+}
+
+spec fn counts_orders(supply: Supply, fills: [Fill]) -> Bool {
+  ordered = fills.sum(fill => if is_for(fill, supply.product) { fill.order.trees } else { 0 })
+  filled = fills.sum(fill => if is_for(fill, supply.product) { fill.trees } else { 0 })
+  supply.ordered == ordered and supply.short == ordered - filled
+}
+
+spec fn has_no_orders(product: Product, fills: [Fill]) -> Bool {
+  every fill in fills { not is_for(fill, product) }
+}
+
+spec fn is_for(fill: Fill, product: Product) -> Bool {
+  fill.order.species == product.species and fill.order.size == product.size
 }
