@@ -23,6 +23,10 @@ pub spec fn is_left_of(after: [Lot], before: [Lot]) -> Bool {
   is_part_of(after, before) and every at in 0..after.size { after[at].height == before[at].height }
 }
 
+pub spec fn is_alike(lot: Lot, other: Lot) -> Bool {
+  lot.block == other.block and lot.grade == other.grade and lot.height == other.height
+}
+
 // `share` is less than one tree away from `trees * part / whole`.
 pub spec fn is_share(share: Int, trees: Int, part: Int, whole: Int) -> Bool {
   -whole < share * whole - trees * part < whole
@@ -40,6 +44,9 @@ pub fn count(lots: [Lot]) -> Int {
 pub fn scaled(lots: [Lot], trees: Count) -> List<Lot> {
   require count(lots) > 0
   claim total(result) == trees
+  claim result.size == lots.size and every at, lot in lots {
+    is_alike(result[at], lot) and is_share(result[at].trees, trees, lot.trees, total(lots))
+  }
 
   whole = count(lots)
   var shares = List<Lot>(), carry = whole / 2
@@ -58,6 +65,11 @@ pub fn scaled(lots: [Lot], trees: Count) -> List<Lot> {
 // Takes trees evenly from the lots, if they have more than `most`.
 pub fn thin(edit lots: List<Lot>, most: Count) {
   claim total(lots) == min(total(old lots), most)
+  claim is_left_of(lots, old lots)
+  claim if total(old lots) <= most { lots == old lots }
+  claim if total(old lots) > most {
+    every at, lot in old lots { is_share(lots[at].trees, most, lot.trees, total(old lots)) }
+  }
 
   if count(lots) > most { lots = scaled(lots, most) }
 }

@@ -63,6 +63,18 @@ type Visit { year: Year, status: Status, line: Int }
 type History { visits: List<Visit> = [], measurements: List<Measurement> = [] }
 
 fn History.add(edit self, row: SampleRow, line: Int, grades: Grades) {
+  // A living tree is recorded with its line's height, and the grade of all the defects on that
+  // line.
+  claim if succeeds and parse_status(row.status) returns :alive {
+    @measurements.last() is some(added)
+      and @measurements == old @measurements + [added]
+      and added.year == row.year
+      and row.height == added.height
+      and added.grade == grades.of_tree(sheet.names_in(row.defects))
+  } else {
+    @measurements == old @measurements
+  }
+
   visit = Visit { year: row.year, status: parse_status(row.status), line }
   for other in @visits { check_consistent(visit, other) }
   @visits.push(visit)
@@ -93,6 +105,11 @@ fn check_consistent(visit: Visit, other: Visit) {
 }
 
 fn History.tree(self, row: Str) -> Tree {
+  claim is_permutation(result.measurements, @measurements)
+  claim every at in 1..result.measurements.size {
+    result.measurements[at - 1].year <= result.measurements[at].year
+  }
+
   last = @visits.max_by(visit => visit.year) else panic("a history begins with a visit")
 
   // A dead tree that's later cleared to a stump is still a loss.
