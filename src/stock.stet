@@ -6,7 +6,7 @@ import ./farm { Farm }
 import ./grading { Grade, Grades }
 import ./lots { Lot }
 import ./rates { Rates }
-import ./samples { Tree }
+import ./samples { Measurement, Tree }
 import ./units { Count, Length, Year }
 
 // Where a block's heights and grades come from. One that was never measured starts from its height
@@ -32,6 +32,11 @@ pub fn estimate(farm: Farm, rates: [Rates]) -> List<Stock> {
     }
   }
 
+  // The grade that a sampled tree's worst defect set is the grade of the trees that it stands for.
+  claim if succeeds {
+    every at, stock in result { follows_samples(stock, farm, at, rates) }
+  }
+
   surveys = survey_all(farm)
   var stocks = List<Stock>()
   for at in 0..farm.blocks.all.size { stocks.push(estimate_block(farm, at, surveys[at], rates)) }
@@ -43,9 +48,55 @@ spec fn is_within_records(stock: Stock, block: Block, trees: [Tree]) -> Bool {
     and lots.total(stock.lots) <= max(block.planted - stock.known_cut - stock.known_dead, 0)
 }
 
+spec fn follows_samples(stock: Stock, farm: Farm, at: Int, rates: [Rates]) -> Bool {
+  any survey: Survey {
+    is_survey_of(survey, at, farm.blocks.all[at], farm.samples[at])
+      and expands(stock, survey, farm, at, rates)
+  }
+}
+
+spec fn expands(stock: Stock, survey: Survey, farm: Farm, at: Int, rates: [Rates]) -> Bool {
+  stock.surveyed == survey.year
+    and stock.basis == survey.basis
+    and has_grown(stock.lots, survey.lots, rates, max(farm.blocks.season - survey.year, 0))
+    and is_within_shares(stock.lots, survey.lots, farm.blocks.all[at].planted)
+    and if is_up_to_date(farm, at, survey.year) { is_in_proportion(stock.lots, survey.lots) }
+}
+
+// These are the sampled lots, with the same grades, after some years of growth.
+spec fn has_grown(stand: [Lot], sampled: [Lot], rates: [Rates], years: Int) -> Bool {
+  stand.size == sampled.size and every at, lot in sampled {
+    stand[at].block == lot.block
+      and stand[at].grade == lot.grade
+      and stand[at].height.units
+        == lot.height.units + years * (rates.get(lot.block)?.growth.units else 0)
+  }
+}
+
+// No lot has more than its sample's share of the planting, rounded up.
+spec fn is_within_shares(stand: [Lot], sampled: [Lot], planted: Int) -> Bool {
+  stand.size == sampled.size and every at, lot in sampled {
+    (stand[at].trees - 1) * lots.total(sampled) < planted * lot.trees
+  }
+}
+
+spec fn is_in_proportion(stand: [Lot], sampled: [Lot]) -> Bool {
+  stand.size == sampled.size and every at, lot in sampled {
+    lots.is_share(stand[at].trees, lots.total(stand), lot.trees, lots.total(sampled))
+  }
+}
+
+// The block was surveyed in the first season, and nothing has been recorded of it since.
+spec fn is_up_to_date(farm: Farm, at: Int, surveyed: Int) -> Bool {
+  surveyed == farm.blocks.season
+    and (every harvest in farm.blocks.all[at].harvests { harvest.year < surveyed })
+    and every tree in farm.samples[at] { tree.status_year <= surveyed }
+}
+
 // Expands the survey to the block as it was then, and replays the years since.
 fn estimate_block(farm: Farm, at: Size, survey: Survey, rates: [Rates]) -> Stock {
   claim is_within_records(result, farm.blocks.all[at], farm.samples[at])
+  claim expands(result, survey, farm, at, rates)
 
   block = farm.blocks.all[at]
   harvests_then = block.harvests.filter(harvest => harvest.year < survey.year)
@@ -53,7 +104,18 @@ fn estimate_block(farm: Farm, at: Size, survey: Survey, rates: [Rates]) -> Stock
   then = census.of_block(block.planted, harvests_then, trees_then, survey.year)
 
   var stand = lots.scaled(survey.lots, then.standing)
-  for year in survey.year..=farm.blocks.season {
+  spec expanded = stand
+  prove is_within_shares(expanded, survey.lots, block.planted)
+  for year in survey.year..farm.blocks.season + 1 {
+    invariant lots.is_part_of(stand, expanded)
+    invariant has_grown(
+      stand,
+      survey.lots,
+      rates,
+      max(min(year, farm.blocks.season) - survey.year, 0),
+    )
+    invariant if is_up_to_date(farm, at, survey.year) { stand == expanded }
+
     harvests = block.harvests.filter(harvest => harvest.year == year)
     cut_tallest(edit stand, harvests.sum(harvest => harvest.cut), farm.grades)
 
@@ -64,7 +126,13 @@ fn estimate_block(farm: Farm, at: Size, survey: Survey, rates: [Rates]) -> Stock
   }
 
   now = census.of_block(block.planted, block.harvests, farm.samples[at], survey.year)
+  prove if is_up_to_date(farm, at, survey.year) { harvests_then == block.harvests }
+  prove if is_up_to_date(farm, at, survey.year) { trees_then == farm.samples[at] }
+  prove if is_up_to_date(farm, at, survey.year) { now == then }
   lots.thin(edit stand, now.standing)
+  prove lots.is_part_of(stand, expanded)
+  prove is_within_shares(stand, survey.lots, block.planted)
+  prove if is_up_to_date(farm, at, survey.year) { stand == expanded }
   Stock {
     lots: stand,
     basis: survey.basis,
@@ -76,6 +144,9 @@ fn estimate_block(farm: Farm, at: Size, survey: Survey, rates: [Rates]) -> Stock
 
 // The records don't say which trees were cut, so this takes the tallest, and culls last.
 fn cut_tallest(edit stand: List<Lot>, trees: Count, grades: Grades) {
+  claim lots.is_left_of(stand, old stand)
+  claim if trees == 0 { stand == old stand }
+
   var positions = List.filled_by(stand.size, at => Size(at))
   positions.sort_by(at => (not grades.can_sell(stand[at].grade), -stand[at].height.units))
   _ = lots.cut(edit stand, positions, trees)
@@ -84,7 +155,41 @@ fn cut_tallest(edit stand: List<Lot>, trees: Count, grades: Grades) {
 // The mix of heights and grades among a block's living trees in one year.
 data Survey { year: Year, lots: List<Lot>, basis: Basis }
 
+spec fn is_survey_of(survey: Survey, at: Int, block: Block, trees: [Tree]) -> Bool {
+  if survey.basis is :measured(_) { return tallies(survey, at, trees) }
+  (every tree in trees { tree.measurements.is_empty() })
+    and survey.year == block.year
+    and every lot in survey.lots { lot.block == at and lot.height == block.planted_height }
+}
+
+// The lots count the trees of each grade and height in the latest year of measurements.
+spec fn tallies(survey: Survey, at: Int, trees: [Tree]) -> Bool {
+  latest = trees.filter_map(tree => tree.measurements.last())
+  survey.basis is :measured(count)
+    and count == lots.total(survey.lots)
+    and count == latest.count(measurement => measurement.year == survey.year)
+    and count > 0
+    and (every lot in survey.lots {
+      lot.block == at
+        and lot.trees == latest.count(measurement => belongs_in(measurement, lot, survey.year))
+    })
+    and every measurement in latest {
+      measurement.year < survey.year
+        or any lot in survey.lots { belongs_in(measurement, lot, survey.year) }
+    }
+}
+
+spec fn belongs_in(measurement: Measurement, lot: Lot, year: Int) -> Bool {
+  measurement.year == year and measurement.grade == lot.grade and measurement.height == lot.height
+}
+
 fn survey_all(farm: Farm) -> List<Survey> {
+  claim if succeeds {
+    result.size == farm.samples.size and every at, survey in result {
+      at < farm.blocks.all.size and is_survey_of(survey, at, farm.blocks.all[at], farm.samples[at])
+    }
+  }
+
   measured = List.filled_by(farm.samples.size, at => latest_survey(at, farm.samples[at]))
   var whole_farm = Map<Grade, Int>()
   var by_species = List.filled(farm.blocks.species.size, Map<Grade, Int>())
@@ -104,15 +209,53 @@ fn survey_all(farm: Farm) -> List<Survey> {
 }
 
 fn latest_survey(at: Size, trees: [Tree]) -> Survey? {
+  claim if result is some(survey) {
+    tallies(survey, at, trees)
+  } else {
+    every tree in trees { tree.measurements.is_empty() }
+  }
+
   latest = trees.filter_map(tree => tree.measurements.last())
   year = try latest.map(measurement => measurement.year).max()
+  found = count_alike(at, latest, year)
+  Survey { year, lots: in_order(found), basis: :measured(lots.count(found)) }
+}
+
+// Returns a lot for each grade and height that was measured in this year.
+fn count_alike(at: Size, latest: [Measurement], year: Year) -> List<Lot> {
+  claim lots.total(result) == latest.count(measurement => measurement.year == year)
+  claim every lot in result {
+    lot.block == at and lot.trees == latest.count(measurement => belongs_in(measurement, lot, year))
+  }
+
+  claim every measurement in latest {
+    measurement.year != year or any lot in result { belongs_in(measurement, lot, year) }
+  }
+
   var counts = Map<(Grade, Length), Int>()
-  for measurement in latest {
+  for done, measurement in latest {
+    invariant counts.values().sum() == latest[..done].count(seen => seen.year == year)
+    invariant every key: (Grade, Length) {
+      (counts.get(key) else 0) == latest[..done].count(
+        seen => seen.year == year and seen.grade == key.0 and seen.height == key.1
+      )
+    }
+
+    invariant every seen in latest[..done] {
+      seen.year != year or counts.has((seen.grade, seen.height))
+    }
+
     if measurement.year == year { counts.increment((measurement.grade, measurement.height)) }
   }
 
   found = counts.map(((grade, height), count) => Lot { block: at, grade, height, trees: count })
-  Survey { year, lots: in_order(found), basis: :measured(lots.count(found)) }
+  prove found.map(lot => Int(lot.trees)) == counts.values()
+  prove every lot in found { counts.get((lot.grade, lot.height)) == lot.trees }
+  prove every key, _ in counts {
+    any lot in found { lot.grade == key.0 and lot.height == key.1 }
+  }
+
+  found
 }
 
 fn borrowed_survey(
@@ -128,4 +271,8 @@ fn borrowed_survey(
 }
 
 // Rounding depends on the order of lots, which therefore mustn't depend on the order of lines.
-fn in_order(found: [Lot]) -> List<Lot> { found.sorted_by(lot => (lot.grade, lot.height)) }
+fn in_order(found: [Lot]) -> List<Lot> {
+  claim is_permutation(result, found)
+
+  found.sorted_by(lot => (lot.grade, lot.height))
+}
