@@ -26,6 +26,12 @@ pub data TooFewTrees { kind: Kind, found: Int, needed: Int }
 
 // Returns each block's rates.
 pub fn learn(farm: Farm, policy: Policy) -> List<Rates> {
+  claim if succeeds {
+    result.size == farm.blocks.all.size and every at, rates in result {
+      is_truly_marked(rates.growth.units, rates.growth_source, farm.samples[at], policy.min_trees)
+    }
+  }
+
   growths = learn_kind(farm, policy, :growth)
   losses = learn_kind(farm, policy, :loss)
   List.filled_by(growths.size, at => Rates {
@@ -36,10 +42,39 @@ pub fn learn(farm: Farm, policy: Policy) -> List<Rates> {
   })
 }
 
+// A growth rate passes for the block's own just when enough of its trees were measured again, and
+// then it's what those trees gained in a year, to the nearest hundredth.
+spec fn is_truly_marked(growth: Int, source: Source, trees: [Tree], min_trees: Int) -> Bool {
+  measured_again = trees.count(tree => years_followed(tree) != 0)
+  :own(count) = source else return measured_again < min_trees
+  years = trees.sum(tree => years_followed(tree))
+  gained = max(trees.sum(tree => height_gained(tree)), 0)
+  count == measured_again
+    and count >= min_trees
+    and 2 * (growth * years - gained).abs() <= years.abs()
+}
+
+spec fn years_followed(tree: Tree) -> Int {
+  (tree.measurements.last()?.year else 0) - (tree.measurements.first()?.year else 0)
+}
+
+spec fn height_gained(tree: Tree) -> Int {
+  if years_followed(tree) == 0 { return 0 }
+  (tree.measurements.last()?.height.units else 0) - (tree.measurements.first()?.height.units else 0)
+}
+
 // The value is in hundredths, of a unit of height or of a percent.
 data Rate { value: Int, source: Source }
 
 fn learn_kind(farm: Farm, policy: Policy, kind: Kind) -> List<Rate> {
+  claim if succeeds { result.size == farm.blocks.all.size }
+  claim if succeeds and kind is :growth {
+    every at, rate in result {
+      at < farm.samples.size
+        and is_truly_marked(rate.value, rate.source, farm.samples[at], policy.min_trees)
+    }
+  }
+
   by_block = farm.samples.map(trees => evidence_of(trees, kind))
   var by_species = List.filled(farm.blocks.species.size, Evidence {}), whole_farm = Evidence {}
   for at, block in farm.blocks.all {
@@ -108,6 +143,12 @@ fn Evidence.rate(self) -> Int {
 }
 
 fn evidence_of(trees: [Tree], kind: Kind) -> Evidence {
+  claim if kind is :growth {
+    result.trees == trees.count(tree => years_followed(tree) != 0)
+      and result.change == trees.sum(tree => height_gained(tree))
+      and result.half_years == 2 * trees.sum(tree => years_followed(tree))
+  }
+
   var total = Evidence {}
   for tree in trees {
     found = match kind {
