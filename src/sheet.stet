@@ -29,7 +29,7 @@ pub fn each_row<T: csv.Csv + Owned>(file: Str, text: Str, handle: fn(T, Int) fai
   reader.rename_columns(name => key(name)) catch e { fail not_csv(file, e) }
   for column in csv.column_names<T>() {
     if not reader.names.has(column) {
-      fail Mistake { file, line: 1, reason: "there's no column called \"{column}\"" }
+      fail Mistake { file, line: reader.line, reason: "there's no column called \"{column}\"" }
     }
   }
 

@@ -26,9 +26,16 @@ test "every column has to be there" {
   expect outcome("") == `a.csv, line 1: there's no column called "block"`
 }
 
+test "a mistake in the header names its line, even after blank ones" {
+  expect outcome("\n\nblock,year,hieght\n") == `a.csv, line 3: there's no column called "height"`
+  expect outcome("\nblock,year,height,{each("year", " Year")}\n")
+    == "a.csv, line 2: two columns have the same name"
+}
+
 test "a mistake names its file and line" {
   start = "block,year,height\nA,2020,1\n"
   expect outcome(start + "Bog,2020,1") == "a.csv, line 3: too wet"
+  expect outcome(start + "\n\"B\nC\",2020,1\nBog,2020,1") == "a.csv, line 6: too wet"
   expect outcome(start + "A,20,1") == `a.csv, line 3: "year" must be a year of four digits`
   expect outcome(start + " ,2020,1") == `a.csv, line 3: "block" can't be blank`
   expect outcome(start + "A,2020,-1") == `a.csv, line 3: "height" must be 0 to 100000`
