@@ -57,6 +57,46 @@ test "the report sets each season's trees against its orders" with scenarios {
   })
 }
 
+test "each line names its own species, and a single tree short is reported" with scenarios {
+  rows = Rows {
+    plantings: "A,Fir,2020,100,\nB,Pine,2020,200,\nC,Pine,2025,50,6",
+    samples: walk("A", 2026, "5 5")
+      + walk("A", 2027, "6 6:gap")
+      + walk("B", 2026, "6 6")
+      + walk("B", 2027, "6.5 6.5:fork"),
+    orders: "Ann,Fir,6-7,No. 1,100,,\nBo,Pine,7-8,Premium,26,,",
+  }
+
+  with_farm(rows, () => {
+    expect run_command("farm --from 2027 --seasons 1 --min-trees 2").stdout == """
+      Seasons that run short: 2027
+      Unsold trees grow on, and later seasons count on them.
+
+      SEASON 2027: 1 tree short
+      Species  Size  Premium  No. 1  No. 2  Saleable  Ordered  Short  Unsold
+      Fir      6-7        50     50      -       100      100      -       -
+      Pine     6-7       100      -    100       200        -      -     200
+      Pine     7-8        25      -     25        50       26      1      25  50 on borrowed growth
+
+      Short order  Species  Size  Grade    Ordered  Short
+      Bo           Pine     7-8   Premium       26      1
+
+      ESTIMATED STOCK IN 2027
+      Block  Species  Planted  Cut  Known dead  Standing  Saleable  Height  Based on
+      A      Fir          100    -           -       100       100    6.00  2 trees in 2027
+      B      Pine         200    -           -       200       200    6.50  2 trees in 2027
+      C      Pine          50    -           -        50        50    7.00  unmeasured, grades from Pine
+
+      YEARLY GROWTH AND LOSSES
+      Block  Growth  Source                        Loss  Source
+      A        1.00  own, 2 trees                 0.00%  own, 2 trees
+      B        0.50  own, 2 trees                 0.00%  own, 2 trees
+      C        0.50  borrowed from Pine, 2 trees  0.00%  borrowed from Pine, 2 trees
+
+      """
+  })
+}
+
 test "heights measured this season don't rest on a borrowed rate" with scenarios {
   rows = small_farm()
   with_farm(Rows { ..rows, samples: rows.samples + walk("B", 2027, "6") }, () => {
@@ -75,6 +115,17 @@ test "the summary warns when the first season's harvest has begun" with scenario
 
       SEASON 2027: no orders
       No trees are saleable.
+      """)
+  })
+}
+
+test "it doesn't warn of an earlier harvest, or of trees written off" with scenarios {
+  with_farm(Rows { ..small_farm(), harvests: "A,2026,600,\nA,2027,,5", orders: "" }, () => {
+    expect run_command("farm --from 2027 --min-trees 4").stdout.starts_with("""
+      Seasons that run short: none
+      Unsold trees grow on, and later seasons count on them.
+
+      SEASON 2027: no orders
       """)
   })
 }
@@ -166,6 +217,35 @@ test "a mistake in the records exits with 1, and prints no report" with scenario
       exit_code: 1,
       stderr: "treecrop: harvests.csv, line 2: the block \"Z\" isn't in plantings.csv\n",
     }
+  })
+}
+
+test "a mistake in any file names that file and its line" with scenarios {
+  texts = small_farm().files()
+  files = [
+    ("plantings.csv", texts.plantings),
+    ("harvests.csv", texts.harvests),
+    ("samples.csv", texts.samples),
+    ("grades.csv", texts.grades),
+    ("sizes.csv", texts.sizes),
+    ("orders.csv", texts.orders),
+  ]
+  (name, text) = files[each(0..6)]
+  with_farm(small_farm(), () => {
+    write_file("farm/{name}", "{text.trim_end()}\nstray")
+    expect run_command("farm --from 2027") == CommandResult {
+      exit_code: 1,
+      stderr: "treecrop: {name}, line {text.trim_end().lines().size + 1}: "
+        + "a row has a different number of cells than the header\n",
+    }
+  })
+}
+
+test "a file in another encoding is unreadable, and isn't guessed at" with scenarios {
+  with_farm(small_farm(), () => {
+    write_file("farm/sizes.csv", concat(["size,from,below\n6", [0xbd], ",6.5,"]))
+    expect run_command("farm --from 2027")
+      == CommandResult { exit_code: 2, stderr: "treecrop: farm/sizes.csv: it isn't UTF-8 text\n" }
   })
 }
 
