@@ -35,3 +35,18 @@ test "trees that were seen alive are counted, unless the records leave no room f
   expect census("A,2025,997,", row).standing == 1
   expect census("A,2025,1000,", row).standing == 0
 }
+
+test "a tree that was skipped in the latest walk wasn't seen alive" {
+  rows = walk("A", 2025, "5 5 5 5") + walk("A", 2026, "6 - dead dead")
+  expect census("A,2025,900,", rows).standing == 1
+}
+
+test "a row that's walked again counts, even if all of its trees were already dead" {
+  dead_row = walk("A", 2025, "dead", row: 2) + walk("A", 2026, "dead", row: 2)
+  expect census("", dead_row + walk("A", 2026, "6")).standing == 500
+}
+
+test "the sample's share is rounded to the nearest tree" {
+  expect census("", walk("A", 2026, "6 dead dead")).standing == 333
+  expect census("", walk("A", 2026, "6 6 dead")).standing == 667
+}

@@ -24,6 +24,12 @@ test "losses are spread over the years between visits" {
   expect own_rates(walk("A", 2023, "2 2 2") + walk("A", 2026, "5 5 dead")).loss == 12.5
 }
 
+test "a tree that died counts for the years that it lived, and not for those since" {
+  samples = walk("A", 2024, "4 4") + walk("A", 2025, "5 5") + walk("A", 2026, "6 dead")
+  expect own_rates(samples).loss == 25
+  expect own_rates(samples + walk("A", 2027, "- dead")).loss == 25
+}
+
 test "a block with too few trees borrows from its species, and then from the farm" {
   farm = Rows {
     plantings: "A,Fir,2020,9,\nB,Fir,2020,9,\nC,Pine,2020,9,\nD,Spruce,2020,9,",

@@ -26,12 +26,17 @@ test "a dead tree that's later a stump died when it was first found dead" {
   expect tree.measurements.size == 1
 }
 
+test "a dead or cut tree's height and defects aren't used" {
+  expect read_trees("A,2026,1,1,{each("dead", "cut")},4,drought")[0].measurements.is_empty()
+}
+
 test "impossible samples are refused" {
   expect mistake("A,2026,1,1,,,") == "2: a living tree needs a height"
   expect mistake("A,2026,1,1,gone,,") == `2: "status" must be alive, dead, cut or blank`
   expect mistake("A,2026,1,1,,6,rust") == `2: the defect "rust" isn't in grades.csv`
   expect mistake("A,2028,1,1,,6,") == "2: 2028 is after the outlook's first season, 2027"
   expect mistake("A,2026,1,1,,6,\nA,2026,1,1,,7,") == "3: line 2 already has this tree in 2026"
+  expect mistake("A,2026,1,b,,6,\nA,2026,1,B,,7,") == "3: line 2 already has this tree in 2026"
   expect mistake("A,2026,1,1,,6,\nA,2026,1,2,,6,\nA,2026,1,3,,6,\nA,2026,1,4,,6,")
     == `5: "A" has more trees sampled than were planted`
 }

@@ -19,6 +19,26 @@ test "a sample from this year is expanded to the block" {
   expect stock.basis == :measured(4) and stock.surveyed == 2027
 }
 
+test "rounding doesn't favor a grade, however many heights it's spread over" {
+  rows = Rows {
+    plantings: "A,Fir,2020,12,",
+    samples: walk("A", 2027, "4 4:gap 5 5:gap 6 6:gap 7 7:gap"),
+  }
+
+  expect lots.count(stocks_of(rows)[0].lots.filter(lot => lot.grade == 0)) == 6
+}
+
+test "the worst defect's grade lasts through years of harvests, write-offs and losses" {
+  rows = Rows {
+    plantings: "A,Fir,2020,2000,",
+    samples: walk("A", 2025, "4:gap;fork 4:rot;gap 4:gap 5:fork;gap"),
+    harvests: "A,2025,300,\nA,2025,100,\nA,2026,,600\nA,2026,,120",
+  }
+
+  // 400 of the tallest are cut, a tenth of the rest die, and then half are written off.
+  expect stocks_of(rows, 10)[0].summary() == [(1, 6, 225), (2, 6, 225), (2, 7, 45), (3, 6, 225)]
+}
+
 test "heights and grades come from the latest year alone" {
   samples = walk("A", 2024, "3:gap 2") + walk("A", 2027, "6 -")
   expect stocks_of(Rows { samples })[0].summary() == [(0, 6, 1000)]
@@ -66,6 +86,18 @@ test "a block that was never measured grows from planting, with borrowed grades"
   expect stocks[2].summary() == [(0, 3.5, 50), (1, 3.5, 50)]
   expect stocks[3].basis is :farm_grades
   expect stocks[3].summary() == [(0, 1, 25), (1, 1, 25), (2, 1, 50)]
+}
+
+test "borrowed grades count every measured tree once, in whichever block" {
+  stocks = stocks_of(Rows {
+    plantings: "A,Fir,2020,9,\nB,Pine,2020,9,\nC,Pine,2020,9,\nD,Pine,2027,100,1\nE,Yew,2027,100,1",
+    samples: walk("A", 2027, "6 6:rot 6:rot 6:rot 6:rot 6:rot")
+      + walk("B", 2027, "6 6")
+      + walk("C", 2026, "5 6:gap"),
+  })
+
+  expect stocks[3].summary() == [(0, 1, 75), (1, 1, 25)]
+  expect stocks[4].summary() == [(0, 1, 40), (1, 1, 10), (3, 1, 50)]
 }
 
 expect stocks_of(Rows { samples: walk("A", 2027, "dead") }) fails NothingMeasured {}
