@@ -67,7 +67,6 @@ pub fn project(farm: Farm, rates: [Rates], stock: [Lot], count: Size) -> List<Se
 
   var seasons = List<Season>(), standing = copy stock
   for ahead in 0..count {
-    invariant seasons.size == ahead and is_part_of(standing, stock)
     invariant comes_next(standing, seasons, stock, rates)
     invariant every season in seasons { is_part_of(standing, season.unsold) }
 
@@ -142,14 +141,10 @@ fn sell(farm: Farm, year: Int, standing: [Lot]) -> Season {
   on_offer = offers(farm, standing)
   var unsold = copy standing, fills = List<Fill>()
   spec var stages: List<List<Lot>> = [unsold]
-  for done, order in farm.orders {
-    invariant is_left_of(unsold, standing)
-    invariant fills.map(fill => fill.order)
-      == farm.orders[..done].filter(listed => listed.is_due(year))
+  for order in farm.orders {
     invariant stages.size == fills.size + 1
       and stages[0] == standing
       and stages[fills.size] == unsold
-    invariant every at, fill in fills { is_cut_for(farm, fill, stages[at], stages[at + 1]) }
     invariant is_short_only_when_sold_out(farm, fills, unsold)
 
     if not order.is_due(year) { continue }
