@@ -13,10 +13,22 @@ pub spec fn ceiling(planted: Int, harvests: [Harvest], trees: [Tree]) -> Int {
   max(planted - cut - dead, 0)
 }
 
+// `known` covers the recorded trees and the sampled ones, which may be the same trees, and no
+// others.
+spec fn is_from_both(known: Int, recorded: Int, trees: [Tree], status: Status) -> Bool {
+  sampled = trees.count(tree => tree.status == status)
+  max(recorded, sampled) <= known <= recorded + sampled
+}
+
 // `surveyed` is the last year in which trees were measured.
 pub fn of_block(planted: Count, harvests: [Harvest], trees: [Tree], surveyed: Year) -> Census {
   claim result.standing <= ceiling(planted, harvests, trees)
   claim result.standing <= max(planted - result.known_cut - result.known_dead, 0)
+  claim is_from_both(result.known_cut, harvests.sum(harvest => harvest.cut), trees, :cut)
+  claim is_from_both(result.known_dead, harvests.sum(harvest => harvest.dead), trees, :dead)
+
+  // No tree is taken off without evidence that some are gone.
+  claim if result.known_cut == 0 and result.known_dead == 0 { result.standing == planted }
 
   known_cut = known_gone(harvests, trees, :cut, harvest => harvest.cut)
   known_dead = known_gone(harvests, trees, :dead, harvest => harvest.dead)
@@ -24,6 +36,10 @@ pub fn of_block(planted: Count, harvests: [Harvest], trees: [Tree], surveyed: Ye
   // A row that hasn't been walked lately would hide the losses since.
   rows = Set.of(trees.filter(tree => tree.last_listed >= surveyed).map(tree => tree.row))
   sample = trees.filter(tree => rows.has(tree.row))
+  prove if known_cut == 0 and known_dead == 0 {
+    every tree in trees { tree.status is :alive }
+  }
+
   likely_cut = max(known_cut, expand(sample, :cut, planted))
   likely_dead = max(known_dead, expand(sample, :dead, planted))
   seen_alive = sample.count(tree => tree.status is :alive and tree.status_year == surveyed)
@@ -41,9 +57,9 @@ fn known_gone(
   harvests: [Harvest],
   trees: [Tree],
   status: Status,
-  recorded: fn(Harvest) -> Int,
+  recorded: fn(Harvest) -> Count,
 ) -> Int {
-  claim result >= harvests.sum(recorded) and result >= trees.count(tree => tree.status == status)
+  claim is_from_both(result, harvests.sum(recorded), trees, status)
 
   var known = max(harvests.sum(recorded), trees.count(tree => tree.status == status))
   for year in Set.of(harvests.map(harvest => harvest.year)) {
@@ -57,6 +73,8 @@ fn known_gone(
 
 // Returns how many of the block's trees have this status, if it's like the sample.
 fn expand(sample: [Tree], status: Status, planted: Count) -> Int {
+  claim result == 0 or any tree in sample { tree.status == status }
+
   if sample.is_empty() { return 0 }
   planted.mul_div(sample.count(tree => tree.status == status), sample.size, :half_up)
     else panic("a share is no more than the whole")
