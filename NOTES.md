@@ -23,7 +23,9 @@
 ## Other rules
 Records:
 - A year runs in this order: growth, samples, harvest. "This year" is by UTC.
-- Names match whatever their case or surrounding spaces. Files are UTF-8.
+- Names match whatever their case or surrounding spaces. Files are UTF-8, and one that isn't is
+  refused as unreadable, with no line number.
+- A dead or cut tree's height and defects aren't used, so its defects needn't be in grades.csv.
 - The first mistake stops the run. Mistakes include an unknown or repeated name, sizes that overlap,
   a record before its planting, more trees harvested or sampled than planted, a tree listed twice in
   a year, and one that's alive after it was dead or cut.

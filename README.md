@@ -51,18 +51,34 @@ block with too few borrows from its species, or else from the whole farm. NOTES.
 
 ## What's proved, and what's tested
 Proved, for any run that finishes:
-- A block's estimate never exceeds the trees planted less those that the harvest records or the
-  samples show to be cut or dead. If those outnumber the planting, it's zero.
-- A tree gets the grade of its worst defect, and a defect that the rules don't list is refused.
-- Every tree that's projected as sold leaves the stock, and no later season has more of any group
-  of trees than was left unsold. No order gets more than it asked for.
-- When a rate is chosen from the block's, the species', the farm's and an assumed one, it's marked
-  with the one that it was. Its label begins with "borrowed" just when it's the species' or the
-  farm's.
+- **The ceiling.** A block's estimate never exceeds the trees planted less those that the harvest
+  records or the samples show to be cut or dead. If those outnumber the planting, it's zero. Its
+  value below that ceiling is only tested.
+- **Grades.** A living tree gets the grade of its worst defect, and a defect that the rules don't
+  list is refused. A measured block's stock has just the grades and heights of its latest sample,
+  plus the growth since, and no group of like trees has more than its share of the planting, rounded
+  up. If the block was measured in the first season and has no harvest line that year, each group is
+  within one tree of its share of the stock. Which trees the harvests and losses since a sample
+  took, and the grades that an unmeasured block borrows, are only tested.
+- **Sold trees.** Every tree that's projected as sold leaves the stock. The next season starts with
+  just the unsold ones, grown at their block's rate, less its losses to within one tree in a group.
+- **Orders.** Each order that's due gets only trees of its species and size, at its grade or better,
+  and no more than it asked for. It's short only if no such tree is left unsold. Which seasons an
+  order is due in, and which of the suitable trees it gets, are only tested, the latter against a
+  model that sells one tree at a time.
+- **Rates.** A growth rate is marked as a block's own just when enough of its trees were measured
+  again, and it's then what those trees gained in a year. Any rate is marked with the one that was
+  chosen, of the block's, the species', the farm's and an assumed one. Its label begins with
+  "borrowed" just when it's the species' or the farm's. Working out those two, and loss rates, is
+  only tested.
+- **The season tables.** Every species and size that has saleable trees or orders gets a line, with
+  the right totals for each grade, Ordered and Short. It says "on borrowed growth" or "on assumed
+  growth" with the exact number of its trees that have grown at such a rate since they were last
+  measured, or since planting if they never were.
 
-Only tested: reading the files and matching lines to blocks and trees; the rates' arithmetic; the
-estimate's value below that ceiling; that orders get the right species, size and grade, and go short
-only when no such tree is left (against a model that sells one tree at a time); and the report's
-tables, including "on borrowed growth". Overflow and indexes are checked at run time.
+Also only tested: reading the files, matching lines to blocks and trees, and pointing out mistakes
+by file and line; handing each step's results to the next; and laying out the report, which includes
+putting each figure in its column and listing the short seasons and orders. Overflow and indexes are
+checked at run time.
 
 The figures are estimates with no margin of error, and are only as good as the rows that you sample.
