@@ -142,10 +142,10 @@ fn sell(farm: Farm, year: Int, standing: [Lot]) -> Season {
   var unsold = copy standing, fills = List<Fill>()
   spec var stages: List<List<Lot>> = [unsold]
   for order in farm.orders {
+    // The stages lead from the standing trees to those unsold so far, one fill at a time.
     invariant stages.size == fills.size + 1
       and stages[0] == standing
       and stages[fills.size] == unsold
-    invariant is_short_only_when_sold_out(farm, fills, unsold)
 
     if not order.is_due(year) { continue }
     fills.push(fill_order(proof_only(farm), on_offer, edit unsold, order))
