@@ -35,3 +35,22 @@ test "impossible harvests are refused" {
   expect mistake(planting, "A,2072,1,")
     == "harvests.csv, line 2: 2072 is after the outlook's first season, 2027"
 }
+
+type RecentYear = Int where 2025 <= it <= 2027
+data DrawnLine { is_in_b: Bool, year: RecentYear, cut: u16, dead: u16 }
+
+// So nothing that goes through a block's harvests slows down as the file grows.
+test "a block keeps one total for each year, however many lines it has" (lines: List<DrawnLine>) {
+  rows =
+    lines.map(line => "{if line.is_in_b { "B" } else { "A" }},{line.year},{line.cut},{line.dead}")
+  blocks = read_rows("A,Fir,2020,1000000000,\nB,Fir,2020,1000000000,", rows.join("\n"))
+  for at, block in blocks.all {
+    own = lines.filter(line => line.is_in_b == (at == 1))
+    years = Set.of(own.map(line => Year(line.year)))
+    expect block.harvests == years.map(year => Harvest {
+      year,
+      cut: own.filter(line => line.year == year).sum(line => Int(line.cut)),
+      dead: own.filter(line => line.year == year).sum(line => Int(line.dead)),
+    })
+  }
+}
