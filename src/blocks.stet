@@ -11,7 +11,7 @@ pub data Block {
   year: Year,
   planted: Count,
   planted_height: Height,
-  harvests: List<Harvest> = [],
+  harvests: List<Harvest> = [],  // At most one for each year, which totals that year's lines.
 }
 
 pub fn Block.was_cut_in(self, year: Year) -> Bool {
@@ -64,10 +64,18 @@ fn Blocks.plant(edit self, row: PlantingRow) {
 fn Blocks.harvest(edit self, row: HarvestRow) {
   at = @for_record(row.block, row.year)
   edit block = @all[at]
-  block.harvests.push(Harvest { year: row.year, cut: row.cut else 0, dead: row.dead else 0 })
-  gone = block.harvests.sum(harvest => harvest.cut + harvest.dead)
+  cut = row.cut else 0
+  dead = row.dead else 0
+  gone = block.harvests.sum(harvest => harvest.cut + harvest.dead) + cut + dead
   if gone > block.planted {
     fail BadRow { reason: "that makes {gone} trees cut or dead, of {block.planted} planted" }
+  }
+
+  if edit block.harvests.first_where(harvest => harvest.year == row.year) is some(total) {
+    total.cut += cut
+    total.dead += dead
+  } else {
+    block.harvests.push(Harvest { year: row.year, cut, dead })
   }
 }
 
