@@ -58,6 +58,17 @@ test "a harvest before the sample is already in its heights" {
   expect stocks_of(rows)[0].summary() == [(0, 5, 350), (0, 7, 350)]
 }
 
+test "stumps that were found before a harvest aren't among its trees" {
+  stock = stocks_of(Rows {
+    plantings: "A,Fir,2020,100,",
+    samples: walk("A", 2025, "cut ".repeat(20)) + walk("A", 2027, "6 6", row: 2),
+    harvests: "A,2026,50,",
+  })[0]
+
+  expect lots.count(stock.lots) == 30
+  expect stock.known_cut == 70
+}
+
 test "trees written off since the sample count toward that year's losses" {
   samples = walk("A", 2026, "5 dead")
   expect stocks_of(Rows { samples, harvests: "A,2026,,20" }, 10)[0].summary() == [(0, 6, 450)]
