@@ -20,12 +20,42 @@ spec fn is_from_both(known: Int, recorded: Int, trees: [Tree], status: Status) -
   max(recorded, sampled) <= known <= recorded + sampled
 }
 
+// Whichever years' records are counted, `known` covers their trees, plus every sampled tree that
+// the dates show to be a different one.
+pub spec fn covers_all_gone(
+  known: Int,
+  harvests: [Harvest],
+  trees: [Tree],
+  status: Status,
+  recorded: fn(Harvest) -> Count,
+) -> Bool {
+  every years: Set<Year> {
+    known
+      >= recorded_in(years, harvests, recorded)
+        + trees.count(tree => tree.status == status and is_apart_from(years, tree))
+  }
+}
+
+spec fn recorded_in(years: Set<Year>, harvests: [Harvest], recorded: fn(Harvest) -> Count) -> Int {
+  harvests.sum(harvest => if years.has(harvest.year) { recorded(harvest) } else { 0 })
+}
+
+// The tree was seen alive after each of these years' harvests, or else was a stump before it.
+spec fn is_apart_from(years: Set<Year>, tree: Tree) -> Bool {
+  every year in years {
+    (any measurement in tree.measurements { measurement.year > year })
+      or tree.status == :cut and tree.status_year <= year
+  }
+}
+
 // `surveyed` is the last year in which trees were measured.
 pub fn of_block(planted: Count, harvests: [Harvest], trees: [Tree], surveyed: Year) -> Census {
   claim result.standing <= ceiling(planted, harvests, trees)
   claim result.standing <= max(planted - result.known_cut - result.known_dead, 0)
   claim is_from_both(result.known_cut, harvests.sum(harvest => harvest.cut), trees, :cut)
   claim is_from_both(result.known_dead, harvests.sum(harvest => harvest.dead), trees, :dead)
+  claim covers_all_gone(result.known_cut, harvests, trees, :cut, harvest => harvest.cut)
+  claim covers_all_gone(result.known_dead, harvests, trees, :dead, harvest => harvest.dead)
 
   // No tree is taken off without evidence that some are gone.
   claim if result.known_cut == 0 and result.known_dead == 0 { result.standing == planted }

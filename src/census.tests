@@ -50,3 +50,49 @@ test "the sample's share is rounded to the nearest tree" {
   expect census("", walk("A", 2026, "6 dead dead")).standing == 333
   expect census("", walk("A", 2026, "6 6 dead")).standing == 667
 }
+
+// The years from 2023 to 2026, counted from 0.
+type Nth = Int where 0 <= it <= 3
+type Few = Int where 0 <= it <= 2
+
+// It was measured alive in `measured`, if that's before it was `found` gone, and otherwise never.
+data GoneTree { measured: Nth, found: Nth }
+type GoneTrees = List<GoneTree> where it.size <= 5
+
+// Tries each tree in each year's record that it could be in, and in none. A stump was cut before it
+// was found, but a dead tree can be written off at any time afterward.
+fn fewest_gone(trees: [GoneTree], recorded: [Int], is_cut: Bool) -> Int {
+  tree = trees.first() else return recorded.sum()
+  earliest = if tree.measured < tree.found { tree.measured } else { 0 }
+  too_late = if is_cut { Int(tree.found) } else { recorded.size }
+  var fewest = fewest_gone(trees[1..], recorded, is_cut)
+  for year in earliest..too_late {
+    if recorded[year] == 0 { continue }
+    var others = copy recorded
+    others[year] -= 1
+    fewest = min(fewest, fewest_gone(trees[1..], others, is_cut))
+  }
+
+  1 + fewest
+}
+
+test "the known cut and dead are the fewest that fit both the records and the rows" (
+  trees: GoneTrees,
+  recorded: [Few; 4],
+  is_cut: Bool,
+) {
+  var harvests = "", samples = ""
+  for year in [2, 0, 3, 1] {
+    cells = if is_cut { "{recorded[year]}," } else { ",{recorded[year]}" }
+    harvests += "A,{2023 + year},{cells}\n"
+  }
+
+  for row, tree in trees {
+    samples += walk("A", 2023 + tree.found, if is_cut { "cut" } else { "dead" }, row)
+    if tree.measured < tree.found { samples += walk("A", 2023 + tree.measured, "5", row) }
+  }
+
+  fewest = fewest_gone(trees, recorded.map(count => Int(count)), is_cut)
+  counted = census(harvests, samples)
+  expect (counted.known_cut, counted.known_dead) == if is_cut { (fewest, 0) } else { (0, fewest) }
+}

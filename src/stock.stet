@@ -46,6 +46,14 @@ pub fn estimate(farm: Farm, rates: [Rates]) -> List<Stock> {
 spec fn is_within_records(stock: Stock, block: Block, trees: [Tree]) -> Bool {
   lots.total(stock.lots) <= census.ceiling(block.planted, block.harvests, trees)
     and lots.total(stock.lots) <= max(block.planted - stock.known_cut - stock.known_dead, 0)
+    and census.covers_all_gone(stock.known_cut, block.harvests, trees, :cut, harvest => harvest.cut)
+    and census.covers_all_gone(
+      stock.known_dead,
+      block.harvests,
+      trees,
+      :dead,
+      harvest => harvest.dead,
+    )
 }
 
 spec fn follows_samples(stock: Stock, farm: Farm, at: Int, rates: [Rates]) -> Bool {
