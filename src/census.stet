@@ -81,8 +81,11 @@ pub fn of_block(planted: Count, harvests: [Harvest], trees: [Tree], surveyed: Ye
   Census { known_cut, known_dead, standing: min(likely, max(possible, 0)) }
 }
 
+// The trees in a year's record that no sampled tree has been matched to.
+data Unmatched { year: Year, trees: Count }
+
 // Returns the fewest trees that can have this status. A sampled tree may be one of those in the
-// records, so it's only added to them if it was measured alive in a later year than they were made.
+// records, so it's only added to them if no year that it could be in has a tree left to match it.
 fn known_gone(
   harvests: [Harvest],
   trees: [Tree],
@@ -90,12 +93,32 @@ fn known_gone(
   recorded: fn(Harvest) -> Count,
 ) -> Int {
   claim is_from_both(result, harvests.sum(recorded), trees, status)
+  claim covers_all_gone(result, harvests, trees, status, recorded)
 
-  var known = max(harvests.sum(recorded), trees.count(tree => tree.status == status))
-  for year in Set.of(harvests.map(harvest => harvest.year)) {
-    by_then = harvests.filter(harvest => harvest.year <= year).sum(recorded)
-    since = trees.count(tree => tree.status == status and tree.was_measured_after(year))
-    known = max(known, by_then + since)
+  var records = harvests.map(harvest => Unmatched { year: harvest.year, trees: recorded(harvest) })
+  var known = harvests.sum(recorded)
+
+  // The trees that were found first take the earliest years, which leaves the most for the rest.
+  records.sort_by(record => record.year)
+  gone = trees.filter(tree => tree.status == status).sorted_by(tree => tree.status_year)
+  for done, tree in gone {
+    invariant harvests.sum(recorded) <= known <= harvests.sum(recorded) + done
+    invariant known == done + records.sum(record => record.trees)
+    invariant every years: Set<Year> {
+      known
+        >= recorded_in(years, harvests, recorded)
+          + gone[..done].count(seen => is_apart_from(years, seen))
+          + records.sum(record => if years.has(record.year) { 0 } else { record.trees })
+    }
+
+    found =
+      records.find_where(record => record.trees > 0 and tree.could_be_recorded_in(record.year))
+    if found is some(at) { records[at].trees -= 1 } else { known += 1 }
+  }
+
+  prove every years: Set<Year> {
+    gone.count(seen => is_apart_from(years, seen))
+      == trees.count(tree => tree.status == status and is_apart_from(years, tree))
   }
 
   known

@@ -19,8 +19,11 @@ pub data Tree {
   last_listed: Year,
 }
 
-pub fn Tree.was_measured_after(self, year: Year) -> Bool {
-  @measurements.any(measurement => measurement.year > year)
+// Whether this cut or dead tree could be in a year's harvest record, which follows that year's
+// samples. A stump was cut before it was found, but a dead tree may be written off long afterward.
+pub fn Tree.could_be_recorded_in(self, year: Year) -> Bool {
+  if @status is :cut and @status_year <= year { return false }
+  @measurements.all(measurement => measurement.year <= year)
 }
 
 // Forgets that the tree was found dead or cut after `year`, which is no earlier than its last
