@@ -241,11 +241,13 @@ test "a mistake in any file names that file and its line" with scenarios {
   })
 }
 
-test "a file in another encoding is unreadable, and isn't guessed at" with scenarios {
+test "a file in another encoding is a mistake, and isn't guessed at" with scenarios {
   with_farm(small_farm(), () => {
     write_file("farm/sizes.csv", concat(["size,from,below\n6", [0xbd], ",6.5,"]))
-    expect run_command("farm --from 2027")
-      == CommandResult { exit_code: 2, stderr: "treecrop: farm/sizes.csv: it isn't UTF-8 text\n" }
+    expect run_command("farm --from 2027") == CommandResult {
+      exit_code: 1,
+      stderr: "treecrop: sizes.csv, line 2: this isn't UTF-8; save the file as CSV UTF-8\n",
+    }
   })
 }
 
