@@ -220,9 +220,12 @@ test "a mistake in the records exits with 1, and prints no report" with scenario
   })
 }
 
-test "a mistake in any file names that file and its line" with scenarios {
+type FileNumber = Int where 0 <= it < 6
+
+// Returns the name and text of one of the small farm's files.
+fn small_file(number: FileNumber) -> (Text, Text) {
   texts = small_farm().files()
-  files = [
+  files: List<(Text, Text)> = [
     ("plantings.csv", texts.plantings),
     ("harvests.csv", texts.harvests),
     ("samples.csv", texts.samples),
@@ -230,7 +233,11 @@ test "a mistake in any file names that file and its line" with scenarios {
     ("sizes.csv", texts.sizes),
     ("orders.csv", texts.orders),
   ]
-  (name, text) = files[each(0..6)]
+  files[number]
+}
+
+test "a mistake in any file names that file and its line" with scenarios {
+  (name, text) = small_file(each(0..6))
   with_farm(small_farm(), () => {
     write_file("farm/{name}", "{text.trim_end()}\nstray")
     expect run_command("farm --from 2027") == CommandResult {
@@ -248,6 +255,23 @@ test "a file in another encoding is a mistake, and isn't guessed at" with scenar
       exit_code: 1,
       stderr: "treecrop: sizes.csv, line 2: this isn't UTF-8; save the file as CSV UTF-8\n",
     }
+  })
+}
+
+type NotAscii = u8 where it >= 0x80
+
+test "a stray byte anywhere in any file is pointed out by its line" (
+  number: FileNumber,
+  place: Size,
+  byte: NotAscii,
+) with scenarios {
+  (name, text) = small_file(number)
+  at = place % (text.size + 1)
+  with_farm(small_farm(), () => {
+    write_file("farm/{name}", concat([text[..at], [byte], text[at..]]))
+    outcome = run_command("farm --from 2027")
+    expect outcome.exit_code == 1 and outcome.stdout.is_empty()
+    expect outcome.stderr.starts_with("treecrop: {name}, line {text[..at].split('\n').count()}: ")
   })
 }
 
