@@ -23,8 +23,8 @@
 ## Other rules
 Records:
 - A year runs in this order: growth, samples, harvest. "This year" is by UTC.
-- Names match whatever their case or surrounding spaces. Files are UTF-8, and one that isn't is
-  refused as unreadable, with no line number.
+- Names match whatever their case or surrounding spaces. Files are UTF-8, and a line that isn't
+  is a mistake.
 - A dead or cut tree's height and defects aren't used, so its defects needn't be in grades.csv.
 - The first mistake stops the run. Mistakes include an unknown or repeated name, sizes that overlap,
   a record before its planting, more trees harvested or sampled than planted, a tree listed twice in

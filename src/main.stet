@@ -64,14 +64,16 @@ fn run(options: Options) -> Text {
 
 fn read_files(folder: Path) -> Files {
   Files {
-    plantings: io.read_text("{folder}/plantings.csv"),
-    harvests: io.read_text("{folder}/harvests.csv"),
-    samples: io.read_text("{folder}/samples.csv"),
-    grades: io.read_text("{folder}/grades.csv"),
-    sizes: io.read_text("{folder}/sizes.csv"),
-    orders: io.read_text("{folder}/orders.csv"),
+    plantings: read_file(folder, "plantings.csv"),
+    harvests: read_file(folder, "harvests.csv"),
+    samples: read_file(folder, "samples.csv"),
+    grades: read_file(folder, "grades.csv"),
+    sizes: read_file(folder, "sizes.csv"),
+    orders: read_file(folder, "orders.csv"),
   }
 }
+
+fn read_file(folder: Path, name: Str) -> Text { sheet.text_of(name, io.read("{folder}/{name}")) }
 
 fn too_few_message(few: TooFewTrees) -> Text {
   "too few trees were measured again to learn the yearly {few.kind.name} "

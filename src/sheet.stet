@@ -22,6 +22,15 @@ pub fn names_in(cell: Str) -> List<Str> {
   cell.split(';').map(name => unicode.trim(name)).filter(name => not name.is_empty())
 }
 
+pub fn text_of(file: Str, take bytes: List<u8>) -> Text {
+  if bytes.find_invalid_utf8() is some(at) {
+    line = bytes[..at].count(byte => byte == '\n') + 1
+    fail Mistake { file, line, reason: "this isn't UTF-8; save the file as CSV UTF-8" }
+  }
+
+  bytes.into_text() else panic("every byte was valid")
+}
+
 // Passes each row to `handle`, with its line number. Every column of T has to be there, even one
 // whose cells may be blank, or a misspelled "defects" would put every tree in the best grade.
 pub fn each_row<T: csv.Csv + Owned>(file: Str, text: Str, handle: fn(T, Int) fails BadRow) {
