@@ -117,6 +117,14 @@ fn choose(
   // It passes for the block's own just when enough of the block's trees were measured again.
   claim (result is some(rate) and rate.source is :own(_)) == (own.trees >= min_trees)
 
+  // It's learned from the nearest trees that are enough, and only assumed if none are.
+  claim match result?.source {
+    some(:own(trees)) | some(:species(trees)) => trees >= min_trees
+    some(:farm(trees)) => species.trees < min_trees <= trees
+    some(:assumed) => max(species.trees, whole_farm.trees) < min_trees
+    none => max(species.trees, whole_farm.trees) < min_trees and assumed is none
+  }
+
   if own.trees >= min_trees {
     Rate { value: own.rate(), source: :own(own.trees) }
   } else if species.trees >= min_trees {

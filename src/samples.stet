@@ -78,6 +78,11 @@ fn History.add(edit self, row: SampleRow, line: Int, grades: Grades) {
     @measurements == old @measurements
   }
 
+  // No line is dropped, or a dead or cut tree could go uncounted.
+  claim if succeeds {
+    @visits == old @visits + [Visit { year: row.year, status: parse_status(row.status), line }]
+  }
+
   visit = Visit { year: row.year, status: parse_status(row.status), line }
   for other in @visits { check_consistent(visit, other) }
   @visits.push(visit)
@@ -111,6 +116,17 @@ fn History.tree(self, row: Str) -> Tree {
   claim is_permutation(result.measurements, @measurements)
   claim every at in 1..result.measurements.size {
     result.measurements[at - 1].year <= result.measurements[at].year
+  }
+
+  // A tree that any visit found dead or cut is gone, as and when it was first found to be.
+  claim any visit in @visits {
+    visit.status == result.status and visit.year == result.status_year
+  }
+
+  claim every visit in @visits {
+    if visit.status is not :alive {
+      result.status is not :alive and result.status_year <= visit.year
+    }
   }
 
   last = @visits.max_by(visit => visit.year) else panic("a history begins with a visit")

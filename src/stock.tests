@@ -177,3 +177,33 @@ test "patchy samples stay within the records, whatever the order of their lines"
   expect lots.count(stock.lots) <= max(1000 - 100 * cut.1 - max(100 * dead.1, seen_dead.size), 0)
   expect stocks_of(Rows { harvests, samples: lines.reversed().join("\n") }, loss)[0] == stock
 }
+
+type Few = Int where 0 <= it <= 3
+data InspectedTree { height: Feet, is_cull: Bool }
+
+test "a tree that was cut since its block was inspected is never offered again" (
+  trees: List<InspectedTree>,
+  inspected: PastYear,
+  cuts: [Few; 5],
+) {
+  if trees.is_empty() { return }
+  var field = copy trees, harvests = ""
+  for year in inspected..=2027 {
+    for _ in 0..cuts[year - 2023] {
+      at = field.find_max_by(tree => (not tree.is_cull, tree.height)) else break
+      _ = field.remove(at)
+      harvests += "A,{year},1,\n"
+    }
+  }
+
+  notes = trees.map(tree => "{tree.height}{if tree.is_cull { ":rot" } else { "" }}")
+  samples = walk("A", inspected, notes.join(" "))
+  stock = stocks_of(Rows { plantings: "A,Fir,2020,{trees.size},", harvests, samples })[0]
+  expect lots.count(stock.lots) == field.size
+  for lot in stock.lots {
+    expect lot.trees == field.count(
+      tree => 100 * (tree.height + 2027 - inspected) == lot.height.units
+        and tree.is_cull == (lot.grade == 3)
+    )
+  }
+}
