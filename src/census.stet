@@ -102,7 +102,7 @@ fn known_gone(
   records.sort_by(record => record.year)
   gone = trees.filter(tree => tree.status == status).sorted_by(tree => tree.status_year)
   for done, tree in gone {
-    invariant harvests.sum(recorded) <= known <= harvests.sum(recorded) + done
+    // The known trees are the sampled ones so far, and the recorded ones that none of those match.
     invariant known == done + records.sum(record => record.trees)
     invariant every years: Set<Year> {
       known
