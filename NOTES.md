@@ -1,11 +1,22 @@
 # Notes
 
 ## Open questions
+- **Should a later `--from` first fill the orders of the seasons that it skips?** For now it doesn't,
+  and only harvests.csv says what was cut before it. With 1,000 trees and an order for 600 a year,
+  `--from 2027` finds 2028 short, but `--from 2028` calls it covered until 2027's cut is recorded.
+- **Should a walk that lists only a row's dead be refused, or mean that the rest are alive?** For now
+  it's accepted, and can mislead either way. Loss rates leave out skipped trees, so listing just 10
+  dead of 100 gives a loss of 100%, which other blocks may borrow. Shares count them as alive, so
+  noting a death in a row that's long unvisited can raise the estimate. And if a block's only
+  sampled tree is dead, the whole block is taken to be.
+- **Should samples and harvests that can't both be true be refused?** For now they aren't. A block
+  that's recorded as wholly cut has no stock, even if trees are measured in it later, and its cut
+  and dead can add up to more than were planted.
 - **May a taller tree be trimmed to fill an order for a shorter size?** For now it may not, so a
   size can run short while taller trees go unsold.
 - **Are dead trees counted before or after the summer's samples?** Records only have years. For now
-  it's after, so deaths that are in both a year's samples and its harvest line come off twice. That
-  errs toward promising too few.
+  it's after, so deaths that are in both a block's latest samples and a harvest line of that year or
+  since come off twice, until it's measured again. That errs toward promising too few.
 - **Should a season in progress know what has been delivered?** For now trees that are already cut
   leave the stock, that season's orders count in full, and the report says so.
 - **Should planned plantings count?** For now any planting, harvest or sample after the first season
@@ -38,9 +49,12 @@ Stock:
 - The cut and the dead are each the larger of what's known and the sample's share of the planting.
   Shares come from the rows walked in that year or since, where a skipped tree keeps its last status.
 - Trees that were measured alive count even so, as far as rule 1 allows.
-- A sampled stump or dead tree adds to the known ones only if it can't be among those in harvests.csv.
-- Harvests since the sample are taken to have cut the tallest trees, and culls last. Each year since
-  loses the larger of its recorded and its expected deaths.
+- A sampled stump or dead tree adds to the known ones just when it can't be among those in
+  harvests.csv. It can't be in a year before it was last measured, or in one whose trees are all
+  accounted for. Nor can a stump be in the year that it was found, or a later one.
+- Harvests since the sample are taken to have cut the tallest trees, even any too tall to sell, and
+  culls last. Each year since loses the larger of its recorded and its expected deaths, but the
+  first season loses both.
 - A block that was never measured grows from its planting height, or from 0 if that's blank. It gets
   the mix of grades of its species, or else of the farm.
 - Trees are whole. A block's yearly losses are rounded to the nearest tree, and fall evenly.

@@ -24,7 +24,7 @@ buyer, add the order to orders.csv and run it again.
 
 | Option | Meaning |
 |-|-|
-| `--from YEAR` | The first season. The default is this year. |
+| `--from YEAR` | The first season. The default is this year. Orders before it take no trees, so record those seasons' harvests first. |
 | `--seasons N` | How many seasons to project. The default is 5. |
 | `--min-trees N` | The fewest trees measured again that a rate is learned from. The default is 10. |
 | `--assume-growth HEIGHT`, `--assume-loss PERCENT` | Yearly rates to use if the whole farm has too few such trees, as in your first year of sampling. |
@@ -33,8 +33,9 @@ It exits with 0 after a report, even one with shortages, 1 if the records are mi
 2 for a bad option or an unreadable file, and 3 if the report couldn't be written.
 
 ## The farm's folder
-Copy example/ to start. Every column below has to be there, and others are ignored. Cells in the
-columns in brackets may be blank. Use any one unit for heights, with up to two decimal places.
+Copy example/ to start. Every column below has to be there. Others are ignored, but no two may have
+the same name. Cells in the columns in brackets may be blank. Use any one unit for heights, with up
+to two decimal places.
 
 | File | Columns | A line is |
 |-|-|-|
@@ -46,13 +47,15 @@ columns in brackets may be blank. Use any one unit for heights, with up to two d
 | orders.csv | buyer, species, size, grade, trees, [first], [last] | Trees wanted in each season from first to last, at that grade or better. List your own retail sales too. |
 
 Choose typical rows, list every position in them, dead trees and stumps included, and keep the same
-row and tree numbers from year to year. Rates are learned from the trees that you visit again. A
-block with too few borrows from its species, or else from the whole farm. NOTES.md has the method.
+row and tree numbers from year to year. A walk that lists only the dead gives a misleading estimate.
+Rates are learned from the trees that you visit again. A block with too few borrows from its
+species, or else from the whole farm. NOTES.md has the method.
 
 ## What's proved, and what's tested
 Proved, for any run that finishes:
 - **The ceiling.** A block's estimate never exceeds the trees planted less those that the harvest
-  records or the samples show to be cut or dead. If those outnumber the planting, it's zero. Its
+  records or the samples show to be cut or dead. A sampled tree comes off as well as the recorded
+  ones if the dates show that it isn't one of them. If those outnumber the planting, it's zero. Its
   value below that ceiling is only tested.
 - **Grades.** A living tree gets the grade of its worst defect, and a defect that the rules don't
   list is refused. A measured block's stock has just the grades and heights of its latest sample,
@@ -67,10 +70,10 @@ Proved, for any run that finishes:
   order is due in, and which of the suitable trees it gets, are only tested, the latter against a
   model that sells one tree at a time.
 - **Rates.** A growth rate is marked as a block's own just when enough of its trees were measured
-  again, and it's then what those trees gained in a year. Any rate is marked with the one that was
-  chosen, of the block's, the species', the farm's and an assumed one. Its label begins with
-  "borrowed" just when it's the species' or the farm's. Working out those two, and loss rates, is
-  only tested.
+  again, and it's then what those trees gained in a year. Any rate is the first of the block's,
+  the species' and the farm's to have enough trees, or else an assumed one, and is marked as such.
+  Its label begins with "borrowed" just when it's the species' or the farm's. Counting the trees
+  for those two and for loss rates, and working those rates out, are only tested.
 - **The season tables.** Every species and size that has saleable trees or orders gets a line, with
   the right totals for each grade, Ordered and Short. It says "on borrowed growth" or "on assumed
   growth" with the exact number of its trees that have grown at such a rate since they were last

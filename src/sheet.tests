@@ -21,6 +21,11 @@ test "reads what a spreadsheet exports" {
     == "2 A 2020|5 B, C 2021"
 }
 
+test "other columns may have no name, but not the same one" {
+  expect outcome("block,,year,height,\nA,x,2020,1,y") == "2 A 2020"
+  expect outcome("block,note,year,height,note") == "a.csv, line 1: two columns have the same name"
+}
+
 test "every column has to be there" {
   expect outcome("block,year,hieght\n") == `a.csv, line 1: there's no column called "height"`
   expect outcome("") == `a.csv, line 1: there's no column called "block"`
