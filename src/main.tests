@@ -177,6 +177,41 @@ test "the stock table counts the cut and the dead, in the records or the rows" w
   })
 }
 
+test "a death that's both sampled and written off that year comes off once" with scenarios {
+  var plantings = "", samples = ""
+  for block in ["Same", "More", "Earlier", "LastYear", "Later"] {
+    year = if block == "LastYear" or block == "Later" { 2026 } else { 2027 }
+    plantings += "{block},Fir,2020,1000,1\n"
+    samples += walk(block, year - 1, "5.5 ".repeat(10))
+    samples += walk(block, year, "6.5 ".repeat(8) + "dead dead")
+  }
+
+  plantings += "Small,Fir,2020,10,1"
+  samples += walk("Small", 2026, "5.5 ".repeat(10))
+  samples += walk("Small", 2027, "6.5 ".repeat(5) + "dead ".repeat(5))
+  harvests = """
+    Same,2027,0,200
+    More,2027,100,250
+    Earlier,2021,0,150
+    Earlier,2027,0,120
+    LastYear,2026,0,400
+    Later,2027,0,100
+    Small,2027,0,5
+    """
+
+  with_farm(Rows { plantings, harvests, samples }, () => {
+    expect run_command("farm --from 2027 --seasons 1 --min-trees 5").stdout.contains("""
+      Block     Species  Planted  Cut  Known dead  Standing  Saleable  Height  Based on
+      Same      Fir        1,000    -         200       800       800    6.50  8 trees in 2027
+      More      Fir        1,000  100         250       650       650    6.50  8 trees in 2027
+      Earlier   Fir        1,000    -         270       730       730    6.50  8 trees in 2027
+      LastYear  Fir        1,000    -         400       600       600    7.50  8 trees in 2026
+      Later     Fir        1,000    -         100       540       540    7.50  8 trees in 2026
+      Small     Fir           10    -           5         5         5    6.50  5 trees in 2027
+      """)
+  })
+}
+
 test "a block can borrow its growth and still have its own loss rate" with scenarios {
   rows = small_farm()
   samples = rows.samples + walk("B", 2026, "4") + walk("B", 2027, "4.5")
