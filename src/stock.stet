@@ -37,6 +37,13 @@ pub fn estimate(farm: Farm, rates: [Rates]) -> List<Stock> {
     every at, stock in result { follows_samples(stock, farm, at, rates) }
   }
 
+  // A death that's both sampled and written off comes off once.
+  claim if succeeds {
+    every at, block in farm.blocks.all {
+      takes_deaths_off_once(result[at], block, farm.samples[at], farm.blocks.season)
+    }
+  }
+
   surveys = survey_all(farm)
   var stocks = List<Stock>()
   for at in 0..farm.blocks.all.size { stocks.push(estimate_block(farm, at, surveys[at], rates)) }
@@ -54,6 +61,16 @@ spec fn is_within_records(stock: Stock, block: Block, trees: [Tree]) -> Bool {
       :dead,
       harvest => harvest.dead,
     )
+}
+
+// If an uncut block was surveyed in the first season, that year's write-off lowers its estimate
+// only as far as the known dead demand.
+spec fn takes_deaths_off_once(stock: Stock, block: Block, trees: [Tree], season: Year) -> Bool {
+  if stock.surveyed != season or stock.known_cut > 0 { return true }
+  if any tree in trees { tree.status_year > season } { return true }
+  earlier = block.harvests.filter(harvest => harvest.year < season)
+  before = census.of_block(block.planted, earlier, trees, season)
+  lots.total(stock.lots) == min(before.standing, max(block.planted - stock.known_dead, 0))
 }
 
 spec fn follows_samples(stock: Stock, farm: Farm, at: Int, rates: [Rates]) -> Bool {
@@ -105,6 +122,7 @@ spec fn is_up_to_date(farm: Farm, at: Int, surveyed: Int) -> Bool {
 fn estimate_block(farm: Farm, at: Size, survey: Survey, rates: [Rates]) -> Stock {
   claim is_within_records(result, farm.blocks.all[at], farm.samples[at])
   claim expands(result, survey, farm, at, rates)
+  claim takes_deaths_off_once(result, farm.blocks.all[at], farm.samples[at], farm.blocks.season)
 
   block = farm.blocks.all[at]
   harvests_then = block.harvests.filter(harvest => harvest.year < survey.year)

@@ -207,3 +207,62 @@ test "a tree that was cut since its block was inspected is never offered again" 
     )
   }
 }
+
+// A tree that was alive in 2025, and met its fate before the walk of 2027.
+type Outcome = standing | stump | dead | written_off_in_2026 | written_off_in_2027
+
+table note_of(outcome: Outcome) -> Str {
+  :standing => "6"
+  :stump    => "cut"
+  else      => "dead"
+}
+
+fn two_walks(row: [Outcome]) -> Text {
+  walk("A", 2025, "4 ".repeat(row.size)) + walk("A", 2027, row.map(note_of).join(" "))
+}
+
+type RowCount = Int where 1 <= it <= 100
+
+test "a block whose rows are all alike is estimated exactly, whenever its dead are written off" (
+  row: List<Outcome>,
+  rows: RowCount,
+  sold: Size,
+) {
+  living = rows * row.count(tree => tree is :standing)
+  if living == 0 { return }
+  cut = sold % (living + 1)
+  stock = stocks_of(Rows {
+    plantings: "A,Fir,2020,{rows * row.size},",
+    samples: two_walks(row),
+    harvests: "A,2026,,{rows * row.count(tree => tree is :written_off_in_2026)}\n"
+      + "A,2027,{cut},{rows * row.count(tree => tree is :written_off_in_2027)}",
+  })[0]
+
+  expect lots.count(stock.lots) == living - cut
+}
+
+test "writing off deaths that the samples took off lowers an estimate only to its ceiling" (
+  row: List<Outcome>,
+  unsampled: u8,
+  drawn: [u16; 4],
+) {
+  if not row.has(:standing) { return }
+  planted = row.size + unsampled
+  cut_before = drawn[0] % (planted + 1)
+  dead_before = drawn[1] % (planted - cut_before + 1)
+  cut_since = drawn[2] % (planted - cut_before - dead_before + 1)
+  rows = Rows {
+    plantings: "A,Fir,2020,{planted},",
+    samples: two_walks(row),
+    harvests: "A,2024,{cut_before},{dead_before}\nA,2027,{cut_since},",
+  }
+
+  before = stocks_of(rows)[0]
+  share = (2 * planted * row.count(tree => note_of(tree) == "dead") + row.size) / (2 * row.size)
+  most = min(max(share, before.known_dead), planted - cut_before - cut_since) - dead_before
+  for dead in [most, drawn[3] % (most + 1)] {
+    after = stocks_of(Rows { ..rows, harvests: "{rows.harvests}\nA,2027,,{dead}" })[0]
+    ceiling = max(planted - after.known_cut - after.known_dead, 0)
+    expect lots.count(after.lots) == min(lots.count(before.lots), ceiling)
+  }
+}
