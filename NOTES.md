@@ -14,9 +14,6 @@
   and dead can add up to more than were planted.
 - **May a taller tree be trimmed to fill an order for a shorter size?** For now it may not, so a
   size can run short while taller trees go unsold.
-- **Are dead trees counted before or after the summer's samples?** Records only have years. For now
-  it's after, so deaths that are in both a block's latest samples and a harvest line of that year or
-  since come off twice, until it's measured again. That errs toward promising too few.
 - **Should a season in progress know what has been delivered?** For now trees that are already cut
   leave the stock, that season's orders count in full, and the report says so.
 - **Should planned plantings count?** For now any planting, harvest or sample after the first season
@@ -30,6 +27,8 @@
 5. A buyer is only promised trees of the species and size ordered, at that grade or better.
 6. No order is called short while a tree that would fill it is left standing.
 7. A mistake in my records is pointed out by file and line, and never guessed at.
+8. Writing off, in the year of a block's latest measurements, no more deaths than its samples already
+   took off beyond earlier write-offs lowers that year's estimate only as far as rule 1 demands.
 
 ## Other rules
 Records:
@@ -55,6 +54,9 @@ Stock:
 - Harvests since the sample are taken to have cut the tallest trees, even any too tall to sell, and
   culls last. Each year since loses the larger of its recorded and its expected deaths, but the
   first season loses both.
+- A write-off in the year of the latest measurements first covers the dead that the samples already
+  took off beyond earlier years' write-offs, and only the rest are that year's recorded deaths. The
+  samples take off less than their share if it would leave no room for the trees measured alive.
 - A block that was never measured grows from its planting height, or from 0 if that's blank. It gets
   the mix of grades of its species, or else of the farm.
 - Trees are whole. A block's yearly losses are rounded to the nearest tree, and fall evenly.

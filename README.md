@@ -51,12 +51,18 @@ row and tree numbers from year to year. A walk that lists only the dead gives a 
 Rates are learned from the trees that you visit again. A block with too few borrows from its
 species, or else from the whole farm. NOTES.md has the method.
 
+A death that's both sampled and written off comes off once, if it's written off in the year of the
+block's latest measurements or before. A later year's write-off counts in full, so any sampled
+deaths in it come off twice until you measure the block again.
+
 ## What's proved, and what's tested
 Proved, for any run that finishes:
 - **The ceiling.** A block's estimate never exceeds the trees planted less those that the harvest
   records or the samples show to be cut or dead. A sampled tree comes off as well as the recorded
-  ones if the dates show that it isn't one of them. If those outnumber the planting, it's zero. Its
-  value below that ceiling is only tested.
+  ones if the dates show that it isn't one of them. If those outnumber the planting, it's zero.
+- **Write-offs.** If a block has no cut trees and was measured in the first season, that year's
+  write-off lowers its estimate only as far as the ceiling demands. Other blocks' write-offs, and the
+  rest of what sets an estimate below its ceiling, are only tested.
 - **Grades.** A living tree gets the grade of its worst defect, and a defect that the rules don't
   list is refused. A measured block's stock has just the grades and heights of its latest sample,
   plus the growth since, and no group of like trees has more than its share of the planting, rounded

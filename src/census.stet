@@ -4,7 +4,12 @@ import ./blocks { Harvest }
 import ./samples { Status, Tree }
 import ./units { Count, Year }
 
-pub data Census { known_cut: Int, known_dead: Int, standing: Count }
+pub data Census {
+  known_cut: Int,
+  known_dead: Int,
+  dead: Int,  // All that were taken off as dead, whether known or only likely.
+  standing: Count,
+}
 
 // The trees planted, less those that either the records or the samples show to be cut or dead.
 pub spec fn ceiling(planted: Int, harvests: [Harvest], trees: [Tree]) -> Int {
@@ -60,6 +65,10 @@ pub fn of_block(planted: Count, harvests: [Harvest], trees: [Tree], surveyed: Ye
   // No tree is taken off without evidence that some are gone.
   claim if result.known_cut == 0 and result.known_dead == 0 { result.standing == planted }
 
+  // The dead include the known ones, and if none were cut, every tree that's taken off.
+  claim result.dead >= result.known_dead
+  claim if result.known_cut == 0 { result.standing + result.dead >= planted }
+
   known_cut = known_gone(harvests, trees, :cut, harvest => harvest.cut)
   known_dead = known_gone(harvests, trees, :dead, harvest => harvest.dead)
 
@@ -71,6 +80,11 @@ pub fn of_block(planted: Count, harvests: [Harvest], trees: [Tree], surveyed: Ye
   }
 
   likely_cut = max(known_cut, expand(sample, :cut, planted))
+  prove if known_cut == 0 {
+    every tree in trees { tree.status != :cut }
+  }
+
+  prove if known_cut == 0 { likely_cut == 0 }
   likely_dead = max(known_dead, expand(sample, :dead, planted))
   seen_alive = sample.count(tree => tree.status is :alive and tree.status_year == surveyed)
 
@@ -78,7 +92,11 @@ pub fn of_block(planted: Count, harvests: [Harvest], trees: [Tree], surveyed: Ye
 
   // A tree that the samples call dead may be in the records as cut, so this can be negative.
   possible = planted - known_cut - known_dead
-  Census { known_cut, known_dead, standing: min(likely, max(possible, 0)) }
+  standing = min(likely, max(possible, 0))
+
+  // This is less than the likely dead if those would leave no room for the trees seen alive.
+  dead = max(planted - likely_cut - standing, known_dead)
+  Census { known_cut, known_dead, dead, standing }
 }
 
 // The trees in a year's record that no sampled tree has been matched to.

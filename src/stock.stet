@@ -1,6 +1,6 @@
 // Estimates the trees standing in each block at the outlook's first season.
 
-import ./blocks { Block }
+import ./blocks { Block, Harvest }
 import ./census
 import ./farm { Farm }
 import ./grading { Grade, Grades }
@@ -128,10 +128,15 @@ fn estimate_block(farm: Farm, at: Size, survey: Survey, rates: [Rates]) -> Stock
   harvests_then = block.harvests.filter(harvest => harvest.year < survey.year)
   trees_then = farm.samples[at].filter_map(tree => tree.as_of(survey.year))
   then = census.of_block(block.planted, harvests_then, trees_then, survey.year)
+  unrecorded_dead = then.dead - harvests_then.sum(harvest => harvest.dead)
 
   var stand = lots.scaled(survey.lots, then.standing)
   spec expanded = stand
+  spec same_year = block.harvests.filter(harvest => harvest.year == survey.year)
+  spec new_deaths = max(same_year.sum(harvest => harvest.dead) - unrecorded_dead, 0)
   prove is_within_shares(expanded, survey.lots, block.planted)
+  prove unrecorded_dead >= 0
+  prove if is_up_to_date(farm, at, survey.year) { same_year.is_empty() }
   for year in survey.year..farm.blocks.season + 1 {
     invariant lots.is_part_of(stand, expanded)
     invariant has_grown(
@@ -141,20 +146,36 @@ fn estimate_block(farm: Farm, at: Size, survey: Survey, rates: [Rates]) -> Stock
       max(min(year, farm.blocks.season) - survey.year, 0),
     )
     invariant if is_up_to_date(farm, at, survey.year) { stand == expanded }
+    invariant if survey.year == farm.blocks.season and same_year.sum(harvest => harvest.cut) == 0 {
+      lots.total(stand) == max(then.standing - if year > survey.year { new_deaths } else { 0 }, 0)
+    }
 
     harvests = block.harvests.filter(harvest => harvest.year == year)
     cut_tallest(edit stand, harvests.sum(harvest => harvest.cut), farm.grades)
 
-    // Trees that were written off are part of the year's losses, and not on top of them.
-    survivors = max(lots.count(stand) - harvests.sum(harvest => harvest.dead), 0)
+    // The survey year's write-off first covers the dead that the samples already took off.
+    written_off = harvests.sum(harvest => harvest.dead)
+    deaths = if year == survey.year { max(written_off - unrecorded_dead, 0) } else { written_off }
+
+    // Recorded deaths are part of the year's losses, and not on top of them.
+    survivors = max(lots.count(stand) - deaths, 0)
     if year < farm.blocks.season { lots.pass_year(edit stand, rates) }
     lots.thin(edit stand, survivors)
   }
 
   now = census.of_block(block.planted, block.harvests, farm.samples[at], survey.year)
   prove if is_up_to_date(farm, at, survey.year) { harvests_then == block.harvests }
-  prove if is_up_to_date(farm, at, survey.year) { trees_then == farm.samples[at] }
   prove if is_up_to_date(farm, at, survey.year) { now == then }
+  prove same_year.sum(harvest => harvest.cut) <= now.known_cut
+  prove harvests_then.sum(harvest => harvest.cut) <= now.known_cut
+  proof years_are_apart(block.harvests, survey.year)
+  spec is_last_walk = every tree in farm.samples[at] { tree.status_year <= survey.year }
+  prove if is_last_walk { trees_then == farm.samples[at] }
+  prove if is_last_walk and now.known_cut == 0 { then.known_cut == 0 }
+  prove if is_last_walk and now.known_cut == 0 {
+    now.standing >= min(then.standing, block.planted - now.known_dead)
+  }
+
   lots.thin(edit stand, now.standing)
   prove lots.is_part_of(stand, expanded)
   prove is_within_shares(stand, survey.lots, block.planted)
@@ -166,6 +187,14 @@ fn estimate_block(farm: Farm, at: Size, survey: Survey, rates: [Rates]) -> Stock
     known_cut: now.known_cut,
     known_dead: now.known_dead,
   }
+}
+
+proof fn years_are_apart(harvests: [Harvest], year: Year) {
+  claim harvests.filter(harvest => harvest.year < year).sum(harvest => harvest.dead)
+      + harvests.filter(harvest => harvest.year == year).sum(harvest => harvest.dead)
+    <= harvests.sum(harvest => harvest.dead)
+
+  if not harvests.is_empty() { years_are_apart(harvests[..harvests.size - 1], year) }
 }
 
 // The records don't say which trees were cut, so this takes the tallest, and culls last.

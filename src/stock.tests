@@ -71,13 +71,32 @@ test "stumps that were found before a harvest aren't among its trees" {
 
 test "trees written off since the sample count toward that year's losses" {
   samples = walk("A", 2026, "5 dead")
+  expect stocks_of(Rows { samples, harvests: "A,2026,,520" }, 10)[0].summary() == [(0, 6, 450)]
+  expect stocks_of(Rows { samples, harvests: "A,2026,,700" }, 10)[0].summary() == [(0, 6, 300)]
+}
+
+test "a write-off covers the sample's dead in the year of the sample, and not later" {
+  samples = walk("A", 2026, "5 dead")
   expect stocks_of(Rows { samples, harvests: "A,2026,,20" }, 10)[0].summary() == [(0, 6, 450)]
-  expect stocks_of(Rows { samples, harvests: "A,2026,,200" }, 10)[0].summary() == [(0, 6, 300)]
+  expect stocks_of(Rows { samples, harvests: "A,2026,,200" }, 10)[0].summary() == [(0, 6, 450)]
+  expect stocks_of(Rows { samples, harvests: "A,2027,,200" }, 10)[0].summary() == [(0, 6, 250)]
+}
+
+test "a write-off doesn't cover a share of the dead that there was no room to take off" {
+  rows = Rows {
+    plantings: "A,Fir,2020,100,",
+    samples: walk("A", 2025, "4 dead ".repeat(10)),
+    harvests: "A,2024,80,\nA,2025,,15",
+  }
+
+  // The sample took off 10, and not its share of 50. So 5 more died in 2025, and then 1 in 2026.
+  expect stocks_of(rows, 20)[0].summary() == [(0, 6, 4)]
 }
 
 test "trees already cut or written off in the first season are gone" {
   rows = Rows { samples: walk("A", 2027, "6 dead"), harvests: "A,2027,100,50" }
-  expect stocks_of(rows, 10)[0].summary() == [(0, 6, 350)]
+  expect stocks_of(rows, 10)[0].summary() == [(0, 6, 400)]
+  expect stocks_of(Rows { ..rows, harvests: "A,2027,100,550" }, 10)[0].summary() == [(0, 6, 350)]
 }
 
 test "a later walk that measured nothing still counts, and only once" {
