@@ -1,23 +1,7 @@
 # Notes
 
 ## Open questions
-- **Should a later `--from` first fill the orders of the seasons that it skips?** For now it doesn't,
-  and only harvests.csv says what was cut before it. With 1,000 trees and an order for 600 a year,
-  `--from 2027` finds 2028 short, but `--from 2028` calls it covered until 2027's cut is recorded.
-- **Should a walk that lists only a row's dead be refused, or mean that the rest are alive?** For now
-  it's accepted, and can mislead either way. Loss rates leave out skipped trees, so listing just 10
-  dead of 100 gives a loss of 100%, which other blocks may borrow. Shares count them as alive, so
-  noting a death in a row that's long unvisited can raise the estimate. And if a block's only
-  sampled tree is dead, the whole block is taken to be.
-- **Should samples and harvests that can't both be true be refused?** For now they aren't. A block
-  that's recorded as wholly cut has no stock, even if trees are measured in it later, and its cut
-  and dead can add up to more than were planted.
-- **May a taller tree be trimmed to fill an order for a shorter size?** For now it may not, so a
-  size can run short while taller trees go unsold.
-- **Should a season in progress know what has been delivered?** For now trees that are already cut
-  leave the stock, that season's orders count in full, and the report says so.
-- **Should planned plantings count?** For now any planting, harvest or sample after the first season
-  is refused.
+None.
 
 ## Rules that must always hold
 1. A block's estimate never exceeds the trees I planted, less those cut or known dead.
@@ -29,6 +13,7 @@
 7. A mistake in my records is pointed out by file and line, and never guessed at.
 8. Writing off, in the year of a block's latest measurements, no more deaths than its samples already
    took off beyond earlier write-offs lowers that year's estimate only as far as rule 1 demands.
+9. Records are refused as misleading only for the four mistakes that are listed below.
 
 ## Other rules
 Records:
@@ -39,8 +24,20 @@ Records:
 - The first mistake stops the run. Mistakes include an unknown or repeated name, sizes that overlap,
   a record before its planting, more trees harvested or sampled than planted, a tree listed twice in
   a year, and one that's alive after it was dead or cut.
+- A planting, harvest or sample after the first season is refused, so planned plantings don't count.
 - Years have four digits, counts go up to a billion, heights to 100,000, and seasons to 100.
 - A tree without defects has the first grade. One whose height is in no size isn't saleable.
+
+Records that would mislead are mistakes too:
+- A partial walk, named by its first line. A walk is one row's lines in one year. Of the trees that
+  the row's previous walk found alive, it may skip at most half, and none if it lists no living
+  tree. A row may go unwalked in any year.
+- A wild height, named by its line. That's a living tree over five times the median of those measured
+  in its block that year. The median is the taller of two middle heights, and 0 refuses nothing.
+- More trees measured alive in a block in one year than were planted, less the cut and dead in
+  harvests.csv for earlier years. It's named by the first line of samples.csv that goes over.
+- A block whose Cut would exceed Planted, named by its last line in harvests.csv. Cut and Known dead
+  together may exceed Planted, since a cleared dead tree may be recorded as cut.
 
 Stock:
 - Heights and grades come from the trees measured in the block's latest year of measurements,
@@ -59,6 +56,7 @@ Stock:
   samples take off less than their share if it would leave no room for the trees measured alive.
 - A block that was never measured grows from its planting height, or from 0 if that's blank. It gets
   the mix of grades of its species, or else of the farm.
+- A block whose sampled trees are all dead or cut has no stock, and its "Based on" says so.
 - Trees are whole. A block's yearly losses are rounded to the nearest tree, and fall evenly.
 
 Rates:
@@ -71,3 +69,8 @@ Rates:
 Orders:
 - Seasons are filled in turn, and orders from the top of the file. A shortage doesn't carry over.
 - An order takes the worst grade that it accepts first, and the tallest trees within a grade.
+- A taller tree isn't trimmed to fill a shorter size, so a size can run short while it goes unsold.
+- In a season that's in progress, trees already cut leave the stock, its orders count in full, and
+  the report says so.
+- Orders before the first season take no trees. The report lists the years before it, from the latest
+  in samples.csv on, in which at least one tree was due and harvests.csv has no cut in any block.
