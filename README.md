@@ -47,13 +47,17 @@ to two decimal places.
 | orders.csv | buyer, species, size, grade, trees, [first], [last] | Trees wanted in each season from first to last, at that grade or better. List your own retail sales too. |
 
 Choose typical rows, list every position in them, dead trees and stumps included, and keep the same
-row and tree numbers from year to year. A walk that lists only the dead gives a misleading estimate.
+row and tree numbers from year to year.
 Rates are learned from the trees that you visit again. A block with too few borrows from its
 species, or else from the whole farm. NOTES.md has the method.
 
 A death that's both sampled and written off comes off once, if it's written off in the year of the
 block's latest measurements or before. A later year's write-off counts in full, so any sampled
 deaths in it come off twice until you measure the block again.
+
+These would give a wrong report, so they're refused by file and line, like any other mistake:
+- A walk along a row that skips over half of the trees that its previous walk found alive, or skips
+  any of them and lists no living tree. You may leave a whole row unwalked in any year.
 
 ## What's proved, and what's tested
 Proved, for any run that finishes:

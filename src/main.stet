@@ -5,6 +5,7 @@ import io
 import system
 import time
 import ./farm { Farm, Files }
+import ./misleading
 import ./outlook
 import ./rates { Loss, MinTrees, Policy, TooFewTrees }
 import ./report
@@ -50,6 +51,7 @@ fn main() -> u8 {
 fn run(options: Options) -> Text {
   first_season = options.from else time.date(Clock.now()).year
   records = Farm.read(read_files(options.folder.path()), first_season)
+  misleading.refuse(records)
   learned = rates.learn(records, Policy {
     min_trees: options.min_trees,
     assumed_growth: options.assume_growth,

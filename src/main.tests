@@ -255,6 +255,26 @@ test "a mistake in the records exits with 1, and prints no report" with scenario
   })
 }
 
+fn expect_refusal(rows: Rows, message: Str) {
+  with_farm(rows, () => {
+    expect run_command("farm --from 2027 --seasons 1 --min-trees 5")
+      == CommandResult { exit_code: 1, stderr: "treecrop: {message}\n" }
+  })
+}
+
+test "a partial walk is refused" with scenarios {
+  before = walk("A", 2025, "4.5 ".repeat(10)) + walk("A", 2026, "5.5 ".repeat(10))
+  (notes, fault) = each(
+    ("dead dead dead dead dead dead", "lists no living tree, and skips 4"),
+    ("6.5:rot 6.5:rot 6.5:rot 6.5:rot", "skips 6"),
+  )
+  expect_refusal(
+    Rows { samples: before + walk("A", 2027, notes) },
+    "samples.csv, line 22: this row's walk {fault} of the 10 found alive in 2026, "
+      + "such as the tree on line {12 + notes.words().count()}; list every tree in the row",
+  )
+}
+
 type FileNumber = Int where 0 <= it < 6
 
 // Returns the name and text of one of the small farm's files.

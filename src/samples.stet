@@ -10,6 +10,9 @@ pub type Status = alive | dead | cut
 
 pub data Measurement { year: Year, height: Height, grade: Grade }
 
+// One line of samples.csv.
+pub data Visit { year: Year, status: Status, line: Int }
+
 // One planting position in a sampled row.
 pub data Tree {
   row: Text,
@@ -17,6 +20,7 @@ pub data Tree {
   status: Status,
   status_year: Year,  // When it was last measured, or else first found dead or cut.
   last_listed: Year,
+  visits: List<Visit>,  // At most one in a year.
 }
 
 // Whether this cut or dead tree could be in a year's harvest record, which follows that year's
@@ -60,8 +64,6 @@ pub fn read(text: Str, blocks: Blocks, grades: Grades) -> List<List<Tree>> {
 
   by_block.map(histories => histories.map((position, history) => history.tree(position.0)))
 }
-
-type Visit { year: Year, status: Status, line: Int }
 
 type History { visits: List<Visit> = [], measurements: List<Measurement> = [] }
 
@@ -140,5 +142,6 @@ fn History.tree(self, row: Str) -> Tree {
     status: deciding.status,
     status_year: deciding.year,
     last_listed: last.year,
+    visits: @visits,
   }
 }

@@ -1,0 +1,42 @@
+// Refuses records that make sense line by line, but together would give a confident, wrong report.
+
+import ./farm { Farm }
+import ./samples { Tree, Visit }
+import ./sheet { Mistake }
+import ./units { Year }
+
+pub fn refuse(farm: Farm) {
+  for trees in farm.samples { check_walks(trees) }
+}
+
+// One row's lines in one year, by each tree's position among its block's.
+type Walk = Map<Size, Visit>
+
+fn check_walks(trees: [Tree]) {
+  var rows = Map<Text, Map<Year, Walk>>()
+  for at, tree in trees {
+    edit walks = rows.get_or_insert(tree.row, Map())
+    for visit in tree.visits { walks.get_or_insert(visit.year, Map()).put(at, visit) }
+  }
+
+  for _, walks in rows {
+    years = walks.keys().sorted()
+    for at in 1..years.size { check_walk(walks[years[at]], walks[years[at - 1]]) }
+  }
+}
+
+fn check_walk(walk: Walk, previous: Walk) {
+  were_alive = previous.filter((_, visit) => visit.status is :alive)
+  skipped = were_alive.filter((tree, _) => not walk.has(tree)).values()
+  lists_living = walk.any((_, visit) => visit.status is :alive)
+  allowed = if lists_living { were_alive.size / 2 } else { 0 }
+  if skipped.size <= allowed { return }
+
+  fault = if lists_living { "skips" } else { "lists no living tree, and skips" }
+  fail Mistake {
+    file: "samples.csv",
+    line: walk.map((_, visit) => visit.line).min() else panic("a walk has a line"),
+    reason: "this row's walk {fault} {skipped.size} of the {were_alive.size} found alive in "
+      + "{skipped[0].year}, such as the tree on line {skipped[0].line}; list every tree in the row",
+  }
+}

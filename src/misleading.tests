@@ -1,0 +1,95 @@
+import random
+import ./fixtures { Rows, walk }
+
+fn mistake_in(rows: Rows) -> Mistake? {
+  farm = rows.farm()
+  refuse(farm) catch e { return e }
+  none
+}
+
+fn refused_line(samples: Str) -> Int? { mistake_in(Rows { samples })?.line }
+
+test "a walk may skip half of the trees that the previous one found alive, and no more" {
+  before = walk("A", 2026, "5 5 5 5 dead cut")
+  expect refused_line(before + walk("A", 2027, "6 dead - -")) is none
+  expect refused_line(before + walk("A", 2027, "6 - - - dead cut 6 6")) == 8
+  expect refused_line(walk("A", 2026, "5 5 5") + walk("A", 2027, "- - 6")) == 5
+}
+
+test "a walk that lists no living tree may skip none of them" {
+  before = walk("A", 2026, "5 5 5 dead")
+  expect refused_line(before + walk("A", 2027, "dead cut dead -")) is none
+  expect refused_line(before + walk("A", 2027, "dead cut - dead")) == 6
+}
+
+test "a row may go unwalked, and its next walk is compared with just its last one" {
+  before = walk("A", 2021, "1 1 1 1") + walk("A", 2022, "2 2") + walk("A", 2026, "5", row: 2)
+  expect refused_line(before + walk("A", 2027, "6")) is none
+  expect refused_line(before + walk("A", 2027, "- - 6 6")) == 9
+}
+
+test "a partial walk is named by its first line, whatever the order of the lines" {
+  samples = walk("A", 2026, "5") + walk("A", 2027, "- 6") + walk("A", 2027, "6")
+  expect refused_line(samples + walk("A", 2026, "- 5 5 5 5")) == 3
+}
+
+type Note = dead | cut | alive(Int)
+
+data Line { block: Text, year: Int, row: Int, tree: Int, note: Note, number: Int = 0 }
+
+// Returns shuffled lines of samples.csv, for up to three trees in each of two rows of two blocks.
+fn draw_lines(edit rng: random.Rng) -> List<Line> {
+  var lines = List<Line>()
+  for (block, row) in [("A", 1), ("A", 2), ("B", 1), ("B", 2)] {
+    years = [2025, 2026, 2027].filter(_ => rng.below(3) > 0)
+    for tree in 0..rng.below(4) {
+      gone_by = 2025 + rng.below(7)
+      for year in years {
+        if rng.below(5) == 0 { continue }
+        gone: Note = if rng.below(3) == 0 { :dead } else { :cut }
+        note: Note = if year < gone_by { :alive([0, 1, 1, 2, 5, 6][rng.below(6)]) } else { gone }
+        lines.push(Line { block, year, row, tree, note })
+      }
+    }
+  }
+
+  rng.shuffle(edit lines)
+  for at, edit line in lines { line.number = at + 2 }
+  lines
+}
+
+fn Line.text(self) -> Text {
+  cells = match @note {
+    :alive(feet) => "alive,{feet}"
+    else => "{@note},"
+  }
+
+  "{@block},{@year},{@row},{@tree},{cells},"
+}
+
+fn Line.begins_partial_walk(self, lines: [Line]) -> Bool {
+  row = lines.filter(line => line.block == @block and line.row == @row)
+  walked = row.filter(line => line.year == @year)
+  previous = row.map(line => line.year).filter(year => year < @year).max() else return false
+  wanted = row.filter(line => line.year == previous and line.note is :alive(_))
+  skipped = wanted.count(line => walked.all(other => other.tree != line.tree))
+  has_living = walked.any(line => line.note is :alive(_))
+  walked[0] == self and (2 * skipped > wanted.size or skipped > 0 and not has_living)
+}
+
+test "records are refused just when they mislead, and at a line that does" {
+  var rng = random.new(each(0..1000))
+  lines = draw_lines(edit rng)
+  var faults = List<Text>()
+  for line in lines {
+    if line.begins_partial_walk(lines) { faults.push("samples.csv {line.number}") }
+  }
+
+  found = mistake_in(Rows {
+    plantings: "A,Fir,2020,8,\nB,Fir,2020,8,",
+    samples: lines.map(line => line.text()).join("\n"),
+  })
+
+  expect (found is none) == faults.is_empty()
+  if found is some(mistake) { expect faults.has("{mistake.file} {mistake.line}") }
+}
