@@ -58,6 +58,7 @@ deaths in it come off twice until you measure the block again.
 These would give a wrong report, so they're refused by file and line, like any other mistake:
 - A walk along a row that skips over half of the trees that its previous walk found alive, or skips
   any of them and lists no living tree. You may leave a whole row unwalked in any year.
+- A living tree over five times the median height in its block that year, such as 65 for 6.5.
 
 ## What's proved, and what's tested
 Proved, for any run that finishes:

@@ -275,6 +275,16 @@ test "a partial walk is refused" with scenarios {
   )
 }
 
+test "a wild height is refused" with scenarios {
+  samples =
+    walk("A", 2026, "5.5 ".repeat(10)) + walk("A", 2027, "6.5 ".repeat(6) + "65 6.5 6.5 6.5")
+  expect_refusal(
+    Rows { samples },
+    "samples.csv, line 18: 65.00 is over five times this block's median height in 2027, 6.50; "
+      + "correct the height",
+  )
+}
+
 type FileNumber = Int where 0 <= it < 6
 
 // Returns the name and text of one of the small farm's files.

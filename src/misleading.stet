@@ -3,10 +3,13 @@
 import ./farm { Farm }
 import ./samples { Tree, Visit }
 import ./sheet { Mistake }
-import ./units { Year }
+import ./units { Height, Year }
 
 pub fn refuse(farm: Farm) {
-  for trees in farm.samples { check_walks(trees) }
+  for trees in farm.samples {
+    check_walks(trees)
+    check_heights(trees)
+  }
 }
 
 // One row's lines in one year, by each tree's position among its block's.
@@ -38,5 +41,30 @@ fn check_walk(walk: Walk, previous: Walk) {
     line: walk.map((_, visit) => visit.line).min() else panic("a walk has a line"),
     reason: "this row's walk {fault} {skipped.size} of the {were_alive.size} found alive in "
       + "{skipped[0].year}, such as the tree on line {skipped[0].line}; list every tree in the row",
+  }
+}
+
+fn check_heights(trees: [Tree]) {
+  var heights = Map<Year, List<Height>>()
+  for tree in trees {
+    for measured in tree.measurements {
+      heights.get_or_insert(measured.year, []).push(measured.height)
+    }
+  }
+
+  medians = Map.of_pairs(heights.map((year, found) => (year, found.sorted()[found.size / 2])))
+  for tree in trees {
+    for measured in tree.measurements {
+      median = medians[measured.year]
+      if median == 0 or measured.height.units <= 5 * median.units { continue }
+      visit = tree.visits.first_where(visit => visit.year == measured.year)
+        else panic("a tree is measured on a visit")
+      fail Mistake {
+        file: "samples.csv",
+        line: visit.line,
+        reason: "{measured.height} is over five times this block's median height in "
+          + "{measured.year}, {median}; correct the height",
+      }
+    }
   }
 }

@@ -33,6 +33,20 @@ test "a partial walk is named by its first line, whatever the order of the lines
   expect refused_line(samples + walk("A", 2026, "- 5 5 5 5")) == 3
 }
 
+test "a tree may be five times the median height, which is the taller of two middle ones" {
+  expect refused_line(walk("A", 2027, "0.5 5 1 0.5")) is none
+  expect refused_line(walk("A", 2027, "0.5 5.01 1 0.5")) == 3
+  expect refused_line(walk("A", 2027, "0.5 5 0.5")) == 3
+  expect refused_line(walk("A", 2027, "0.01 100000")) is none
+}
+
+test "a median of 0 refuses nothing" { expect refused_line(walk("A", 2027, "0 0 65")) is none }
+
+test "a dead or cut tree's height is neither wild nor part of the median" {
+  expect refused_line(walk("A", 2027, "6 6") + "A,2027,2,1,dead,65,") is none
+  expect refused_line(walk("A", 2027, "6") + "A,2027,2,1,dead,1,\nA,2027,2,2,cut,1,") is none
+}
+
 type Note = dead | cut | alive(Int)
 
 data Line { block: Text, year: Int, row: Int, tree: Int, note: Note, number: Int = 0 }
@@ -77,12 +91,26 @@ fn Line.begins_partial_walk(self, lines: [Line]) -> Bool {
   walked[0] == self and (2 * skipped > wanted.size or skipped > 0 and not has_living)
 }
 
+fn Line.has_wild_height(self, lines: [Line]) -> Bool {
+  :alive(height) = @note else return false
+  heights = lines
+    .filter(line => line.block == @block and line.year == @year)
+    .filter_map(line => if line.note is :alive(feet) { feet } else { none })
+
+  // It's the shortest height that over half of the trees don't exceed.
+  median = heights.filter(limit => 2 * heights.count(feet => feet <= limit) > heights.size).min()
+    else panic("no tree exceeds the tallest")
+  median > 0 and height > 5 * median
+}
+
 test "records are refused just when they mislead, and at a line that does" {
   var rng = random.new(each(0..1000))
   lines = draw_lines(edit rng)
   var faults = List<Text>()
   for line in lines {
-    if line.begins_partial_walk(lines) { faults.push("samples.csv {line.number}") }
+    if line.begins_partial_walk(lines) or line.has_wild_height(lines) {
+      faults.push("samples.csv {line.number}")
+    }
   }
 
   found = mistake_in(Rows {
