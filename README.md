@@ -59,6 +59,7 @@ These would give a wrong report, so they're refused by file and line, like any o
 - A walk along a row that skips over half of the trees that its previous walk found alive, or skips
   any of them and lists no living tree. You may leave a whole row unwalked in any year.
 - A living tree over five times the median height in its block that year, such as 65 for 6.5.
+- More trees measured alive in a block in one year than earlier years' cut and dead leave standing.
 
 ## What's proved, and what's tested
 Proved, for any run that finishes:

@@ -285,6 +285,15 @@ test "a wild height is refused" with scenarios {
   )
 }
 
+test "more living trees than the harvests leave are refused" with scenarios {
+  samples = walk("A", 2026, "5.5 ".repeat(10)) + walk("A", 2027, "6.5 ".repeat(10))
+  expect_refusal(
+    Rows { samples, harvests: "A,2026,990,7" },
+    `samples.csv, line 15: that makes 4 alive in "A" in 2027, but earlier years' cut and dead `
+      + "leave 3 of the 1000 planted; correct the samples, harvests.csv or plantings.csv",
+  )
+}
+
 type FileNumber = Int where 0 <= it < 6
 
 // Returns the name and text of one of the small farm's files.

@@ -1,14 +1,17 @@
 // Refuses records that make sense line by line, but together would give a confident, wrong report.
 
+import ./blocks { Block }
 import ./farm { Farm }
 import ./samples { Tree, Visit }
 import ./sheet { Mistake }
 import ./units { Height, Year }
 
 pub fn refuse(farm: Farm) {
-  for trees in farm.samples {
+  for at, block in farm.blocks.all {
+    trees = farm.samples[at]
     check_walks(trees)
     check_heights(trees)
+    check_living(block, trees)
   }
 }
 
@@ -65,6 +68,28 @@ fn check_heights(trees: [Tree]) {
         reason: "{measured.height} is over five times this block's median height in "
           + "{measured.year}, {median}; correct the height",
       }
+    }
+  }
+}
+
+fn check_living(block: Block, trees: [Tree]) {
+  var living = Map<Year, List<Int>>()
+  for tree in trees {
+    for visit in tree.visits {
+      if visit.status is :alive { living.get_or_insert(visit.year, []).push(visit.line) }
+    }
+  }
+
+  for year, lines in living {
+    earlier = block.harvests.filter(harvest => harvest.year < year)
+    left = block.planted - earlier.sum(harvest => harvest.cut + harvest.dead)
+    if lines.size <= left { continue }
+    fail Mistake {
+      file: "samples.csv",
+      line: lines.sorted()[left],
+      reason: "that makes {left + 1} alive in \"{block.name}\" in {year}, but earlier years' cut "
+        + "and dead leave {left} of the {block.planted} planted; "
+        + "correct the samples, harvests.csv or plantings.csv",
     }
   }
 }

@@ -47,6 +47,13 @@ test "a dead or cut tree's height is neither wild nor part of the median" {
   expect refused_line(walk("A", 2027, "6") + "A,2027,2,1,dead,1,\nA,2027,2,2,cut,1,") is none
 }
 
+test "no more trees may be measured alive than earlier years' cut and dead leave" {
+  samples = walk("A", 2026, "6 dead 6 6 6")
+  expect mistake_in(Rows { samples, harvests: "A,2025,990,6\nA,2026,2,2" }) is none
+  expect mistake_in(Rows { samples, harvests: "A,2024,990,\nA,2025,,8" })?.line == 5
+  expect mistake_in(Rows { samples, harvests: "A,2025,1000," })?.line == 2
+}
+
 type Note = dead | cut | alive(Int)
 
 data Line { block: Text, year: Int, row: Int, tree: Int, note: Note, number: Int = 0 }
@@ -103,21 +110,53 @@ fn Line.has_wild_height(self, lines: [Line]) -> Bool {
   median > 0 and height > 5 * median
 }
 
-test "records are refused just when they mislead, and at a line that does" {
-  var rng = random.new(each(0..1000))
-  lines = draw_lines(edit rng)
-  var faults = List<Text>()
-  for line in lines {
-    if line.begins_partial_walk(lines) or line.has_wild_height(lines) {
-      faults.push("samples.csv {line.number}")
+const planted = 6
+
+data HarvestLine { block: Text, year: Int, cut: Int, dead: Int }
+
+fn draw_harvests(edit rng: random.Rng) -> List<HarvestLine> {
+  var harvests = List<HarvestLine>()
+  for block in ["A", "B"] {
+    var left = planted
+    for _ in 0..rng.below(3) {
+      cut = rng.below(left + 1)
+      dead = rng.below(min(left - cut, 1) + 1)
+      harvests.push(HarvestLine { block, year: 2025 + rng.below(3), cut, dead })
+      left -= cut + dead
     }
   }
 
-  found = mistake_in(Rows {
-    plantings: "A,Fir,2020,8,\nB,Fir,2020,8,",
-    samples: lines.map(line => line.text()).join("\n"),
-  })
+  rng.shuffle(edit harvests)
+  harvests
+}
 
+fn Line.is_one_too_many(self, lines: [Line], harvests: [HarvestLine]) -> Bool {
+  so_far =
+    lines.filter(line => line.block == @block and line.year == @year and line.number <= @number)
+  earlier = harvests.filter(line => line.block == @block and line.year < @year)
+  counted = so_far.count(line => line.note is :alive(_)) + earlier.sum(line => line.cut + line.dead)
+  @note is :alive(_) and counted == planted + 1
+}
+
+test "records are refused just when they mislead, and at a line that does" {
+  var rng = random.new(each(0..1000))
+  lines = draw_lines(edit rng)
+  harvests = draw_harvests(edit rng)
+  var faults = List<Text>()
+  for line in lines {
+    is_at_fault = line.begins_partial_walk(lines)
+      or line.has_wild_height(lines)
+      or line.is_one_too_many(lines, harvests)
+    if is_at_fault { faults.push("samples.csv {line.number}") }
+  }
+
+  rows = Rows {
+    plantings: "A,Fir,2020,{planted},\nB,Fir,2020,{planted},",
+    harvests: harvests.map(line => "{line.block},{line.year},{line.cut},{line.dead}").join("\n"),
+    samples: lines.map(line => line.text()).join("\n"),
+  }
+
+  found = mistake_in(rows)
   expect (found is none) == faults.is_empty()
   if found is some(mistake) { expect faults.has("{mistake.file} {mistake.line}") }
 }
