@@ -60,6 +60,7 @@ These would give a wrong report, so they're refused by file and line, like any o
   any of them and lists no living tree. You may leave a whole row unwalked in any year.
 - A living tree over five times the median height in its block that year, such as 65 for 6.5.
 - More trees measured alive in a block in one year than earlier years' cut and dead leave standing.
+- A block with more trees cut than planted, counting sampled stumps that can't be in its harvests.
 
 ## What's proved, and what's tested
 Proved, for any run that finishes:

@@ -12,6 +12,7 @@ pub data Block {
   planted: Count,
   planted_height: Height,
   harvests: List<Harvest> = [],  // At most one for each year, which totals that year's lines.
+  last_harvest_line: Int? = none,
 }
 
 pub fn Block.was_cut_in(self, year: Year) -> Bool {
@@ -38,7 +39,7 @@ HarvestRow is csv.Csv
 pub fn read(plantings: Str, harvests: Str, season: Year) -> Blocks {
   var blocks = Blocks { season }
   sheet.each_row<PlantingRow>("plantings.csv", plantings, (row, _) => blocks.plant(row))
-  sheet.each_row<HarvestRow>("harvests.csv", harvests, (row, _) => blocks.harvest(row))
+  sheet.each_row<HarvestRow>("harvests.csv", harvests, (row, line) => blocks.harvest(row, line))
   blocks
 }
 
@@ -61,7 +62,7 @@ fn Blocks.plant(edit self, row: PlantingRow) {
   })
 }
 
-fn Blocks.harvest(edit self, row: HarvestRow) {
+fn Blocks.harvest(edit self, row: HarvestRow, line: Int) {
   at = @for_record(row.block, row.year)
   edit block = @all[at]
   cut = row.cut else 0
@@ -71,6 +72,7 @@ fn Blocks.harvest(edit self, row: HarvestRow) {
     fail BadRow { reason: "that makes {gone} trees cut or dead, of {block.planted} planted" }
   }
 
+  block.last_harvest_line = line
   if edit block.harvests.first_where(harvest => harvest.year == row.year) is some(total) {
     total.cut += cut
     total.dead += dead

@@ -104,7 +104,7 @@ data Unmatched { year: Year, trees: Count }
 
 // Returns the fewest trees that can have this status. A sampled tree may be one of those in the
 // records, so it's only added to them if no year that it could be in has a tree left to match it.
-fn known_gone(
+pub fn known_gone(
   harvests: [Harvest],
   trees: [Tree],
   status: Status,

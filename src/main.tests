@@ -294,6 +294,21 @@ test "more living trees than the harvests leave are refused" with scenarios {
   )
 }
 
+test "more cut trees than were planted are refused" with scenarios {
+  rows = Rows {
+    plantings: "A,Fir,2020,100,1",
+    harvests: "A,2025,40,0\nA,2026,56,0",
+    samples: walk("A", 2024, "5.5 ".repeat(10))
+      + walk("A", 2025, "6.5 ".repeat(5) + "cut ".repeat(5)),
+  }
+
+  expect_refusal(
+    rows,
+    `harvests.csv, line 3: "A" has 101 trees cut, of 100 planted, counting 5 stumps in samples.csv `
+      + "that no year's cut accounts for; correct the years or counts of its cuts, or the stumps",
+  )
+}
+
 type FileNumber = Int where 0 <= it < 6
 
 // Returns the name and text of one of the small farm's files.

@@ -1,6 +1,7 @@
 // Refuses records that make sense line by line, but together would give a confident, wrong report.
 
 import ./blocks { Block }
+import ./census
 import ./farm { Farm }
 import ./samples { Tree, Visit }
 import ./sheet { Mistake }
@@ -12,6 +13,7 @@ pub fn refuse(farm: Farm) {
     check_walks(trees)
     check_heights(trees)
     check_living(block, trees)
+    check_cut(block, trees)
   }
 }
 
@@ -91,5 +93,19 @@ fn check_living(block: Block, trees: [Tree]) {
         + "and dead leave {left} of the {block.planted} planted; "
         + "correct the samples, harvests.csv or plantings.csv",
     }
+  }
+}
+
+// The dead aren't added, since a cleared dead tree may be recorded as cut.
+fn check_cut(block: Block, trees: [Tree]) {
+  cut = census.known_gone(block.harvests, trees, :cut, harvest => harvest.cut)
+  if cut <= block.planted { return }
+  stumps = cut - block.harvests.sum(harvest => harvest.cut)
+  fail Mistake {
+    file: "harvests.csv",
+    line: block.last_harvest_line else panic("no more trees are sampled than were planted"),
+    reason: "\"{block.name}\" has {cut} trees cut, of {block.planted} planted, counting "
+      + "{stumps.with_noun("stump")} in samples.csv that no year's cut accounts for; "
+      + "correct the years or counts of its cuts, or the stumps",
   }
 }

@@ -54,6 +54,17 @@ test "no more trees may be measured alive than earlier years' cut and dead leave
   expect mistake_in(Rows { samples, harvests: "A,2025,1000," })?.line == 2
 }
 
+test "a block's cut may reach its planting, and beyond that its last harvest line is named" {
+  rows = Rows {
+    plantings: "A,Fir,2020,100,\nB,Fir,2020,100,",
+    samples: walk("A", 2025, "6 cut cut dead"),
+  }
+
+  expect mistake_in(Rows { ..rows, harvests: "A,2026,98," }) is none
+  expect mistake_in(Rows { ..rows, harvests: "A,2026,98,\nA,2024,2," }) is none
+  expect mistake_in(Rows { ..rows, harvests: "A,2026,99,\nA,2021,,1\nB,2026,5," })?.line == 3
+}
+
 type Note = dead | cut | alive(Int)
 
 data Line { block: Text, year: Int, row: Int, tree: Int, note: Note, number: Int = 0 }
@@ -154,6 +165,15 @@ test "records are refused just when they mislead, and at a line that does" {
     plantings: "A,Fir,2020,{planted},\nB,Fir,2020,{planted},",
     harvests: harvests.map(line => "{line.block},{line.year},{line.cut},{line.dead}").join("\n"),
     samples: lines.map(line => line.text()).join("\n"),
+  }
+
+  // The Cut that the report would show has its own model, in census.tests.
+  farm = rows.farm()
+  for at, block in farm.blocks.all {
+    if census.of_block(planted, block.harvests, farm.samples[at], 2027).known_cut > planted {
+      last = harvests.find_last_where(line => line.block == block.name) else panic("it was cut")
+      faults.push("harvests.csv {last + 2}")
+    }
   }
 
   found = mistake_in(rows)
