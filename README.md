@@ -51,6 +51,9 @@ row and tree numbers from year to year.
 Rates are learned from the trees that you visit again. A block with too few borrows from its
 species, or else from the whole farm. NOTES.md has the method.
 
+A block whose sampled trees are all dead or cut has no stock, and its "Based on" reads
+`no sampled tree is left`. If trees do stand there, sample another row.
+
 A death that's both sampled and written off comes off once, if it's written off in the year of the
 block's latest measurements or before. A later year's write-off counts in full, so any sampled
 deaths in it come off twice until you measure the block again.

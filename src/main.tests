@@ -309,6 +309,41 @@ test "more cut trees than were planted are refused" with scenarios {
   )
 }
 
+test "records at each limit are accepted, and an empty block says why" with scenarios {
+  rows = Rows {
+    plantings: """
+      Half,Fir,2020,1000,1
+      Tall,Fir,2025,100,1
+      Last,Fir,2020,100,1
+      Stumps,Fir,2020,1000,1
+      Young,Fir,2026,2000,1
+      Cleared,Fir,2020,100,1
+      """,
+    harvests: "Last,2026,95,0\nStumps,2026,20,0\nCleared,2026,100,0",
+    samples: walk("Half", 2026, "5.5 ".repeat(10))
+      + walk("Half", 2026, "5.5 ".repeat(5), row: 2)
+      + walk("Half", 2027, "6.5 ".repeat(5))
+      + walk("Tall", 2027, "0.5 0.5 1 5")
+      + walk("Last", 2027, "6.5 ".repeat(5))
+      + walk("Stumps", 2026, "6.5 ".repeat(5))
+      + walk("Stumps", 2027, "cut ".repeat(5))
+      + walk("Young", 2027, "dead")
+      + walk("Cleared", 2026, "6.5 6.5 6.5 6.5 dead"),
+  }
+
+  with_farm(rows, () => {
+    expect run_command("farm --from 2027 --seasons 1 --min-trees 5").stdout.contains("""
+      Block    Species  Planted  Cut  Known dead  Standing  Saleable  Height  Based on
+      Half     Fir        1,000    -           -     1,000     1,000    6.50  5 trees in 2027
+      Tall     Fir          100    -           -       100         -    1.75  4 trees in 2027
+      Last     Fir          100   95           -         5         5    6.50  5 trees in 2027
+      Stumps   Fir        1,000   20           -         -         -       -  no sampled tree is left
+      Young    Fir        2,000    -           1         -         -       -  no sampled tree is left
+      Cleared  Fir          100  100           1         -         -       -  4 trees in 2026
+      """)
+  })
+}
+
 type FileNumber = Int where 0 <= it < 6
 
 // Returns the name and text of one of the small farm's files.

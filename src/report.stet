@@ -5,6 +5,7 @@ import ./farm { Farm }
 import ./lots { Lot }
 import ./outlook { Season }
 import ./rates { Rates, Source }
+import ./samples { Tree }
 import ./stock { Stock }
 import ./supply { Supply }
 
@@ -120,7 +121,7 @@ fn stock_section(farm: Farm, stocks: [Stock]) -> Text {
       number(lots.count(estimate.lots)),
       number(lots.count(saleable)),
       mean_height(estimate.lots),
-      basis_label(estimate, species),
+      basis_label(estimate, farm.samples[at], species),
     ])
   }
 
@@ -135,7 +136,8 @@ fn mean_height(stand: [Lot]) -> Text {
   (hundredths / F64(100 * trees)).to_fixed(2)
 }
 
-fn basis_label(estimate: Stock, species: Str) -> Text {
+fn basis_label(estimate: Stock, sampled: [Tree], species: Str) -> Text {
+  if samples.are_all_gone(sampled) { return "no sampled tree is left" }
   match estimate.basis {
     :measured(trees) => "{trees.with_noun("tree")} in {estimate.surveyed}"
     :species_grades => "unmeasured, grades from {species}"

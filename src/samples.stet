@@ -37,6 +37,11 @@ pub fn Tree.as_of(self, year: Year) -> Tree? {
   Tree { ..self, status: :alive, status_year: (try @measurements.last()).year }
 }
 
+// A block has sampled trees, and every one is dead or cut.
+pub fn are_all_gone(trees: [Tree]) -> Bool {
+  not trees.is_empty() and trees.all(tree => tree.status is not :alive)
+}
+
 data SampleRow {
   block: Name,
   year: Year,

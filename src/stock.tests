@@ -285,3 +285,19 @@ test "writing off deaths that the samples took off lowers an estimate only to it
     expect lots.count(after.lots) == min(lots.count(before.lots), ceiling)
   }
 }
+
+test "a block whose sampled trees are all dead or cut has no stock" (trees: List<DrawnTree>) {
+  var lines = List<Text>()
+  for at, tree in trees.filter(tree => tree.fate is not :lives) {
+    for year in 2024..=2027 {
+      if year == tree.until + 1 or not tree.skipped[year - 2024] { lines.push(tree.line(at, year)) }
+    }
+  }
+
+  stock = stocks_of(Rows {
+    plantings: "A,Fir,2020,1001,\nB,Fir,2020,9,",
+    samples: walk("B", 2027, "6") + lines.join("\n"),
+  })[0]
+
+  expect lots.count(stock.lots) == if lines.is_empty() { 1001 } else { 0 }
+}
