@@ -24,7 +24,7 @@ buyer, add the order to orders.csv and run it again.
 
 | Option | Meaning |
 |-|-|
-| `--from YEAR` | The first season. The default is this year. Orders before it take no trees, so record those seasons' harvests first. |
+| `--from YEAR` | The first season. The default is this year. Orders before it take no trees, so record those seasons' harvests first. The report names any, from your latest samples on, that have orders and no cut. |
 | `--seasons N` | How many seasons to project. The default is 5. |
 | `--min-trees N` | The fewest trees measured again that a rate is learned from. The default is 10. |
 | `--assume-growth HEIGHT`, `--assume-loss PERCENT` | Yearly rates to use if the whole farm has too few such trees, as in your first year of sampling. |

@@ -130,6 +130,31 @@ test "it doesn't warn of an earlier harvest, or of trees written off" with scena
   })
 }
 
+test "the summary ends with the skipped seasons that have orders and no cut" with scenarios {
+  rows = Rows {
+    harvests: "A,2028,100,0\nA,2029,0,10",
+    samples: walk("A", 2026, "5.5 ".repeat(10)) + walk("A", 2027, "6.5 ".repeat(10)),
+    orders: "Lot,Fir,6 ft up,No. 1,600,,",
+  }
+
+  with_farm(rows, () => {
+    write_file("farm/sizes.csv", "size,from,below\n6 ft up,6,")
+    command = "farm --from 2030 --seasons 2 --min-trees 5"
+    expect run_command(command).stdout.starts_with("""
+      Seasons that run short: 2031
+      Unsold trees grow on, and later seasons count on them.
+      No cut is recorded for the orders of 2027, 2029, so those trees still count as standing.
+
+      SEASON 2030: every order is covered
+      Species  Size     Premium  No. 1  No. 2  Saleable  Ordered  Short  Unsold
+      Fir      6 ft up      890      -      -       890      600      -     290
+      """)
+
+    write_file("farm/harvests.csv", "{rows.files().harvests}\nA,2030,1,")
+    expect run_command(command).stdout.contains("orders count in full.\nNo cut is recorded")
+  })
+}
+
 test "by default it covers five seasons, from this year" with scenarios {
   with_farm(Rows { plantings: "A,Fir,1960,9,", samples: walk("A", 1961, "1") }, () => {
     this_year = time.date(Clock.now()).year

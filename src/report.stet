@@ -34,6 +34,11 @@ fn summary(farm: Farm, seasons: [Season]) -> Text {
     lines += "Trees already cut in {first} are left out, but that season's orders count in full.\n"
   }
 
+  skipped = farm.skipped_years().map(year => "{year}").join(", ")
+  if not skipped.is_empty() {
+    lines += "No cut is recorded for the orders of {skipped}, so those trees still count as standing.\n"
+  }
+
   lines
 }
 
