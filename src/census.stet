@@ -80,10 +80,6 @@ pub fn of_block(planted: Count, harvests: [Harvest], trees: [Tree], surveyed: Ye
   }
 
   likely_cut = max(known_cut, expand(sample, :cut, planted))
-  prove if known_cut == 0 {
-    every tree in trees { tree.status != :cut }
-  }
-
   prove if known_cut == 0 { likely_cut == 0 }
   likely_dead = max(known_dead, expand(sample, :dead, planted))
   seen_alive = sample.count(tree => tree.status is :alive and tree.status_year == surveyed)

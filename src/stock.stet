@@ -166,6 +166,8 @@ fn estimate_block(farm: Farm, at: Size, survey: Survey, rates: [Rates]) -> Stock
   now = census.of_block(block.planted, block.harvests, farm.samples[at], survey.year)
   prove if is_up_to_date(farm, at, survey.year) { harvests_then == block.harvests }
   prove if is_up_to_date(farm, at, survey.year) { now == then }
+
+  // In an uncut block, the records since the survey lower its census only through the ceiling.
   prove same_year.sum(harvest => harvest.cut) <= now.known_cut
   prove harvests_then.sum(harvest => harvest.cut) <= now.known_cut
   proof years_are_apart(block.harvests, survey.year)
@@ -189,6 +191,7 @@ fn estimate_block(farm: Farm, at: Size, survey: Survey, rates: [Rates]) -> Stock
   }
 }
 
+// One year's write-offs and the earlier ones are separate parts of the total.
 proof fn years_are_apart(harvests: [Harvest], year: Year) {
   claim harvests.filter(harvest => harvest.year < year).sum(harvest => harvest.dead)
       + harvests.filter(harvest => harvest.year == year).sum(harvest => harvest.dead)
