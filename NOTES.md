@@ -13,7 +13,8 @@ None.
 7. A mistake in my records is pointed out by file and line, and never guessed at.
 8. Writing off, in the year of a block's latest measurements, no more deaths than its samples already
    took off beyond earlier write-offs lowers that year's estimate only as far as rule 1 demands.
-9. Records are refused as misleading only for the four mistakes that are listed below.
+9. Records that are otherwise sound, and have none of the four misleading mistakes below, are
+   accepted.
 
 ## Other rules
 Records:

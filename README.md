@@ -47,9 +47,8 @@ to two decimal places.
 | orders.csv | buyer, species, size, grade, trees, [first], [last] | Trees wanted in each season from first to last, at that grade or better. List your own retail sales too. |
 
 Choose typical rows, list every position in them, dead trees and stumps included, and keep the same
-row and tree numbers from year to year.
-Rates are learned from the trees that you visit again. A block with too few borrows from its
-species, or else from the whole farm. NOTES.md has the method.
+row and tree numbers from year to year. Rates are learned from the trees that you visit again. A
+block with too few borrows from its species, or else from the whole farm. NOTES.md has the method.
 
 A block whose sampled trees are all dead or cut has no stock, and its "Based on" reads
 `no sampled tree is left`. If trees do stand there, sample another row.
@@ -96,8 +95,9 @@ Proved, for any run that finishes:
   measured, or since planting if they never were.
 
 Also only tested: reading the files, matching lines to blocks and trees, and pointing out mistakes
-by file and line; handing each step's results to the next; and laying out the report, which includes
-putting each figure in its column and listing the short seasons and orders. Overflow and indexes are
-checked at run time.
+by file and line; refusing the four kinds of misleading record and no others, against a model;
+handing each step's results to the next; and laying out the report, which includes putting each
+figure in its column, listing the short seasons and orders, warning of skipped orders and saying
+that no sampled tree is left. Overflow and indexes are checked at run time.
 
 The figures are estimates with no margin of error, and are only as good as the rows that you sample.
