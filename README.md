@@ -70,8 +70,9 @@ Proved, for any run that finishes:
   records or the samples show to be cut or dead. A sampled tree comes off as well as the recorded
   ones if the dates show that it isn't one of them. If those outnumber the planting, it's zero.
 - **Write-offs.** If a block has no cut trees and was measured in the first season, that year's
-  write-off lowers its estimate only as far as the ceiling demands. Other blocks' write-offs, and the
-  rest of what sets an estimate below its ceiling, are only tested.
+  write-off lowers its estimate no further than to Planted less Known dead. That Known dead counts no
+  tree twice is only tested, as are other blocks' write-offs, and the rest of what sets an estimate
+  below its ceiling.
 - **Grades.** A living tree gets the grade of its worst defect, and a defect that the rules don't
   list is refused. A measured block's stock has just the grades and heights of its latest sample,
   plus the growth since, and no group of like trees has more than its share of the planting, rounded
