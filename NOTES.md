@@ -15,6 +15,12 @@ None.
    took off beyond earlier write-offs lowers that year's estimate only as far as rule 1 demands.
 9. Records that are otherwise sound, and have none of the four misleading mistakes below, are
    accepted.
+10. If I add the promises to the end of orders.csv, in the order shown, each is filled in full, and no
+    standing order gets fewer trees in any season of the outlook, even if buyers take fewer than I
+    promised.
+11. No promise could be one tree larger and still pass the test under "Requests" below.
+12. Asking changes none of my files, and nothing in the report above the answer.
+13. A projected sale of trees of one height and grade never changes how many of another are lost.
 
 ## Other rules
 Records:
@@ -58,7 +64,10 @@ Stock:
 - A block that was never measured grows from its planting height, or from 0 if that's blank. It gets
   the mix of grades of its species, or else of the farm.
 - A block whose sampled trees are all dead or cut has no stock, and its "Based on" says so.
-- Trees are whole. A block's yearly losses are rounded to the nearest tree, and fall evenly.
+- Trees are whole. If a block sells nothing, its yearly losses are rounded to the nearest tree, and
+  fall evenly. Each group of one height and grade keeps the fraction of a tree that this rounding
+  hands it, whatever is sold. So a group's losses stay within one tree of its share, but those of a
+  block that sells can be further from the block's.
 
 Rates:
 - Growth is the height that the same trees gained, over the years between. It's the same for every
@@ -75,3 +84,14 @@ Orders:
   the report says so.
 - Orders before the first season take no trees. The report lists the years before it, from the latest
   in samples.csv on, in which at least one tree was due and harvests.csv has no cut in any block.
+
+Requests:
+- Requests are answered from the top, and each one's seasons in turn. A blank `first` or `last` is
+  that end of the outlook. A promise is an order for one season, after my orders and earlier promises.
+- A promise is the most trees, up to those asked, that pass this test: it's filled in full, and no
+  order or earlier promise gets fewer trees than without it, in any season of the outlook. If that's
+  fewer than `least`, it's none.
+- With a margin, it must also pass with every order and promise that much larger, rounded up.
+- An order that's already short may stay as short. It blocks only the promises that make it shorter.
+- `only N to spare` needs at least one tree to have passed. If none did, the line says what stops one.
+- A mistake in the requests names their file as the command line does.
