@@ -109,18 +109,36 @@ pub spec fn is_a_year_on(after: [Lot], before: [Lot], by_block: [Rates]) -> Bool
   }
 }
 
-// Applies a year's losses and growth, from each block's rates. A block's lots have to be next to
-// each other. Its losses are rounded to the nearest tree, and spread over them as in `scaled`.
+// The fraction of a tree that's added to a lot's losses before they're rounded down.
+pub type Carry = Int where 0 <= it < parts_per_tree
+
+// Returns the carries that round each block's losses to the nearest tree, and spread them over its
+// lots as in `scaled`. A block's lots have to be next to each other.
+pub fn carries_of(lots: [Lot], by_block: [Rates]) -> List<Carry> {
+  var carries = List<Carry>(), carry: Carry = 0
+  for at, lot in lots {
+    if at == 0 or lots[at - 1].block != lot.block { carry = parts_per_tree / 2 }
+    carries.push(carry)
+    carry = (carry + lot.trees * by_block[lot.block].loss.units) % parts_per_tree
+  }
+
+  carries
+}
+
+// Applies a year's losses and growth, from each block's rates.
 pub fn pass_year(edit lots: List<Lot>, by_block: [Rates]) {
   claim is_a_year_on(lots, old lots, by_block)
 
-  var carry: Size = 0
-  for at in 0..lots.size {
-    block = lots[at].block
-    if at == 0 or lots[at - 1].block != block { carry = parts_per_tree / 2 }
-    due = carry + lots[at].trees * by_block[block].loss.units
-    lots[at].trees -= due / parts_per_tree
-    lots[at].height += by_block[block].growth
-    carry = due % parts_per_tree
+  pass_year_with(edit lots, by_block, carries_of(lots, by_block))
+}
+
+// The same, with the carries given, so that no lot's losses depend on another's trees.
+pub fn pass_year_with(edit lots: List<Lot>, by_block: [Rates], carries: [Carry]) {
+  claim is_a_year_on(lots, old lots, by_block)
+
+  for at, edit lot in lots {
+    rates = by_block[lot.block]
+    lot.trees -= (carries[at] + lot.trees * rates.loss.units) / parts_per_tree
+    lot.height += rates.growth
   }
 }

@@ -65,14 +65,18 @@ pub fn project(farm: Farm, rates: [Rates], stock: [Lot], count: Size) -> List<Se
       and is_short_only_when_sold_out(farm, season.fills, season.unsold)
   }
 
-  var seasons = List<Season>(), standing = copy stock
+  var seasons = List<Season>(), standing = copy stock, uncut = copy stock
   for ahead in 0..count {
     invariant comes_next(standing, seasons, stock, rates)
     invariant every season in seasons { is_part_of(standing, season.unsold) }
 
     season = sell(farm, farm.blocks.season + ahead, standing)
     standing = copy season.unsold
-    lots.pass_year(edit standing, rates)
+
+    // Losses are rounded as if nothing were sold, or a sale would move a death onto other lots.
+    carries = lots.carries_of(uncut, rates)
+    lots.pass_year_with(edit uncut, rates, carries)
+    lots.pass_year_with(edit standing, rates, carries)
     seasons.push(season)
   }
 

@@ -5,8 +5,11 @@ import ./units { Length }
 // Block 0 is fir and block 1 is pine. Both grow by 0.5 a year.
 fn three_seasons(orders: Str, stock: [Lot], loss: Loss = 0) -> List<Season> {
   farm = Rows { plantings: "A,Fir,2020,9,\nB,Pine,2020,9,", orders }.farm()
-  assumed = Rates { growth: 0.5, growth_source: :assumed, loss, loss_source: :assumed }
-  project(farm, [assumed, assumed], stock, 3)
+  project(farm, [losing(loss), losing(loss)], stock, 3)
+}
+
+fn losing(loss: Loss) -> Rates {
+  Rates { growth: 0.5, growth_source: :assumed, loss, loss_source: :assumed }
 }
 
 fn fir(trees: Count, height: Length, grade: Size = 0) -> Lot {
@@ -39,6 +42,12 @@ test "the orders that are listed last go short" {
   expect filled(three_seasons(orders, [fir(10, 6), fir(50, 6, 3)]))[0] == [8, 2]
 }
 
+test "a sale doesn't move a rounded death onto other trees of its block" {
+  orders = "Shop,Fir,7-8,No. 1,{each(0..=11)},,2027\nLot,Fir,7-8,No. 1,9,2028,2028"
+  seasons = three_seasons(orders, [fir(11, 7.5), fir(9, 6.5, 1)], loss: 4.76)
+  expect filled(seasons)[1] == [9]
+}
+
 type Few = Int where 0 <= it <= 12
 type Bit = Int where 0 <= it <= 1
 type AnyGrade = Int where 0 <= it <= 3
@@ -47,7 +56,11 @@ type Quarters = Int where 20 <= it <= 33
 data DrawnLot { block: Bit, grade: AnyGrade, height: Quarters, trees: Few }
 data DrawnOrder { species: Bit, size: Bit, grade: SaleGrade, trees: Few, delay: Bit }
 
-fn project_drawn(drawn_lots: [DrawnLot], drawn_orders: [DrawnOrder]) -> List<Season> {
+fn project_drawn(
+  drawn_lots: [DrawnLot],
+  drawn_orders: [DrawnOrder],
+  loss: Loss = 0,
+) -> List<Season> {
   stock = drawn_lots.map(lot => Lot {
     block: lot.block,
     grade: lot.grade,
@@ -61,7 +74,7 @@ fn project_drawn(drawn_lots: [DrawnLot], drawn_orders: [DrawnOrder]) -> List<Sea
     "Ann,{product},{grade},{order.trees},{2027 + order.delay},"
   })
 
-  three_seasons(lines.join("\n"), stock)
+  three_seasons(lines.join("\n"), stock, loss)
 }
 
 data ModelTree { lot: Int, species: Int, grade: Int, quarters: Int }
@@ -110,4 +123,22 @@ test "listing the orders differently can't lessen a season's shortage" (
   as_listed = project_drawn(drawn_lots, drawn_orders)[0]
   fussiest_first = project_drawn(drawn_lots, drawn_orders.sorted_by(order => order.grade))[0]
   expect as_listed.fills.sum(fill => fill.short()) == fussiest_first.fills.sum(fill => fill.short())
+}
+
+test "a lot that sells nothing loses what it would with no orders at all" (
+  drawn_lots: List<DrawnLot>,
+  drawn_orders: List<DrawnOrder>,
+  loss: Loss,
+) {
+  seasons = project_drawn(drawn_lots, drawn_orders, loss)
+  var uncut = copy seasons[0].standing
+  for ahead, season in seasons {
+    for at, lot in season.standing {
+      if seasons[..ahead].all(earlier => earlier.unsold[at] == earlier.standing[at]) {
+        expect lot == uncut[at]
+      }
+    }
+
+    lots.pass_year(edit uncut, [losing(loss), losing(loss)])
+  }
 }
