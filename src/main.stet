@@ -6,7 +6,7 @@ import system
 import time
 import ./farm { Farm, Files }
 import ./misleading
-import ./outlook
+import ./outlook { Forecast }
 import ./rates { Loss, MinTrees, Policy, TooFewTrees }
 import ./report
 import ./sheet { Mistake }
@@ -60,8 +60,8 @@ fn run(options: Options) -> Text {
 
   stocks = stock.estimate(records, learned)
   standing = stocks.flat_map(estimate => estimate.lots)
-  seasons = outlook.project(records, learned, standing, options.seasons)
-  report.text(records, learned, stocks, seasons)
+  forecast = Forecast(records, learned, standing, options.seasons)
+  report.text(records, learned, stocks, forecast.project(records.orders))
 }
 
 fn read_files(folder: Path) -> Files {

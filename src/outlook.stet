@@ -2,7 +2,7 @@
 
 import ./farm { Farm }
 import ./grading
-import ./lots { Lot, is_left_of, is_part_of, total }
+import ./lots { Carry, Lot, is_left_of, is_part_of, total }
 import ./orders { Order }
 import ./rates { Rates }
 import ./units { Count }
@@ -48,35 +48,78 @@ pub fn product_of(farm: Farm, lot: Lot) -> Product? {
   }
 }
 
-pub fn project(farm: Farm, rates: [Rates], stock: [Lot], count: Size) -> List<Season> {
-  claim result.size == count
-  claim every season in result { is_balanced(season) and is_part_of(season.standing, stock) }
+// All that's known of the coming seasons before anything is sold. It's worked out once, so that
+// many lists of orders can be tried against it.
+pub type Forecast {
+  pub readonly farm: read Farm,
+  pub readonly rates: [Rates],
+  pub readonly stock: [Lot],
+  pub readonly prospects: List<Prospect>,  // For each season.
+}
+  claim every ahead, prospect in @prospects {
+    comes_next_uncut(prospect.uncut, @prospects[..ahead], @stock, @rates)
+      and are_offers_of(@farm, prospect.uncut, prospect.on_offer)
+  }
+
+pub type Prospect {
+  uncut: ProofOnly<List<Lot>>,  // The lots, if nothing were ever sold.
+  on_offer: Offers,
+  // Losses are rounded as for the uncut lots, or a sale would move a death onto other lots.
+  carries: List<Carry>,
+}
+
+pub fn Forecast.new(farm: Farm, rates: [Rates], stock: [Lot], count: Size) -> Forecast {
+  claim identical(result.farm, farm) and result.rates == rates and result.stock == stock
+  claim result.prospects.size == count
+
+  var prospects = List<Prospect>(), uncut = copy stock
+  for _ in 0..count {
+    invariant comes_next_uncut(uncut, prospects, stock, rates)
+
+    prospects.push(Prospect {
+      uncut: proof_only(uncut),
+      on_offer: offers(farm, uncut),
+      carries: lots.carries_of(uncut, rates),
+    })
+
+    lots.pass_year(edit uncut, rates)
+  }
+
+  Forecast { farm, rates, stock, prospects }
+}
+
+spec fn comes_next_uncut(uncut: [Lot], earlier: [Prospect], stock: [Lot], rates: [Rates]) -> Bool {
+  previous = earlier.last() else return uncut == stock
+  lots.is_a_year_on(uncut, previous.uncut, rates)
+}
+
+pub fn Forecast.project(self, orders: [Order]) -> List<Season> {
+  claim result.size == @prospects.size
+  claim every season in result { is_balanced(season) and is_part_of(season.standing, @stock) }
 
   // It starts from the whole stock, and all that happens between seasons is growth and losses.
-  claim every ahead, season in result { season.year == farm.blocks.season + ahead }
-  claim every ahead, season in result { comes_next(season.standing, result[..ahead], stock, rates) }
+  claim every ahead, season in result { season.year == @farm.blocks.season + ahead }
+  claim every ahead, season in result {
+    comes_next(season.standing, result[..ahead], @stock, @rates)
+  }
 
   // Trees projected as sold in one season never appear in a later one.
   claim only_unsold_trees_return(result)
 
   claim every season in result {
-    has_every_due_order(farm, season)
-      and sells_only_what_suits(farm, season)
-      and is_short_only_when_sold_out(farm, season.fills, season.unsold)
+    has_every_due_order(orders, season)
+      and sells_only_what_suits(@farm, season)
+      and is_short_only_when_sold_out(@farm, season.fills, season.unsold)
   }
 
-  var seasons = List<Season>(), standing = copy stock, uncut = copy stock
-  for ahead in 0..count {
-    invariant comes_next(standing, seasons, stock, rates)
+  var seasons = List<Season>(), standing = copy @stock
+  for ahead, prospect in @prospects {
+    invariant comes_next(standing, seasons, @stock, @rates)
     invariant every season in seasons { is_part_of(standing, season.unsold) }
 
-    season = sell(farm, farm.blocks.season + ahead, standing)
+    season = sell(@farm, prospect.on_offer, orders, @farm.blocks.season + ahead, standing)
     standing = copy season.unsold
-
-    // Losses are rounded as if nothing were sold, or a sale would move a death onto other lots.
-    carries = lots.carries_of(uncut, rates)
-    lots.pass_year_with(edit uncut, rates, carries)
-    lots.pass_year_with(edit standing, rates, carries)
+    lots.pass_year_with(edit standing, @rates, prospect.carries)
     seasons.push(season)
   }
 
@@ -101,8 +144,8 @@ spec fn only_unsold_trees_return(seasons: [Season]) -> Bool {
   }
 }
 
-spec fn has_every_due_order(farm: Farm, season: Season) -> Bool {
-  season.fills.map(fill => fill.order) == farm.orders.filter(order => order.is_due(season.year))
+spec fn has_every_due_order(orders: [Order], season: Season) -> Bool {
+  season.fills.map(fill => fill.order) == orders.filter(order => order.is_due(season.year))
 }
 
 // The lot is of the species and size ordered, at that grade or better.
@@ -136,16 +179,22 @@ spec fn is_short_only_when_sold_out(farm: Farm, fills: [Fill], unsold: [Lot]) ->
 }
 
 // Fills the orders in the order that they're listed.
-fn sell(farm: Farm, year: Int, standing: [Lot]) -> Season {
+fn sell(
+  farm: Farm,
+  on_offer: Offers,
+  orders: [Order],
+  year: Int,
+  take standing: List<Lot>,
+) -> Season {
+  proved require are_offers_of(farm, standing, on_offer)
   claim result.year == year and result.standing == standing and is_balanced(result)
-  claim has_every_due_order(farm, result)
+  claim has_every_due_order(orders, result)
   claim sells_only_what_suits(farm, result)
   claim is_short_only_when_sold_out(farm, result.fills, result.unsold)
 
-  on_offer = offers(farm, standing)
   var unsold = copy standing, fills = List<Fill>()
   spec var stages: List<List<Lot>> = [unsold]
-  for order in farm.orders {
+  for order in orders {
     // The stages lead from the standing trees to those unsold so far, one fill at a time.
     invariant stages.size == fills.size + 1
       and stages[0] == standing

@@ -5,7 +5,7 @@ import ./units { Length }
 // Block 0 is fir and block 1 is pine. Both grow by 0.5 a year.
 fn three_seasons(orders: Str, stock: [Lot], loss: Loss = 0) -> List<Season> {
   farm = Rows { plantings: "A,Fir,2020,9,\nB,Pine,2020,9,", orders }.farm()
-  project(farm, [losing(loss), losing(loss)], stock, 3)
+  Forecast(farm, [losing(loss), losing(loss)], stock, 3).project(farm.orders)
 }
 
 fn losing(loss: Loss) -> Rates {

@@ -7,7 +7,8 @@ fn two_seasons(rows: Rows, growth_sources: [Source], loss_source: Source) -> Lis
   rates =
     growth_sources.map(growth_source => Rates { growth: 0.25, growth_source, loss: 0, loss_source })
   stocks = stock.estimate(farm, rates)
-  seasons = outlook.project(farm, rates, stocks.flat_map(estimate => estimate.lots), 2)
+  standing = stocks.flat_map(estimate => estimate.lots)
+  seasons = outlook.Forecast(farm, rates, standing, 2).project(farm.orders)
   seasons.map(season => of_season(farm, rates, stocks, season))
 }
 
