@@ -1,7 +1,8 @@
-// The buyers' standing orders.
+// The buyers' standing orders, and what they're asking for on top of them.
 
 import csv
 import ./blocks { Blocks }
+import ./farm { Farm }
 import ./grading { Grade, Grades, Sizes }
 import ./sheet { BadRow, Name }
 import ./units { Count, Year }
@@ -35,26 +36,74 @@ OrderRow is csv.Csv
 pub fn read(text: Str, blocks: Blocks, grades: Grades, sizes: Sizes) -> List<Order> {
   var orders = List<Order>()
   sheet.each_row<OrderRow>("orders.csv", text, (row, _) => {
-    species = blocks.find_species(row.species)
-      else fail BadRow { reason: "the species \"{row.species}\" isn't in plantings.csv" }
-    size = sizes.find(row.size)
-      else fail BadRow { reason: "the size \"{row.size}\" isn't in sizes.csv" }
-    grade = grades.find(row.grade)
-      else fail BadRow { reason: "\"{row.grade}\" isn't a saleable grade in grades.csv" }
-    if row.first is some(first) and row.last is some(last) and last < first {
-      fail BadRow { reason: "the last season is before the first" }
-    }
-
-    orders.push(Order {
-      buyer: row.buyer,
-      species,
-      size,
-      grade,
-      trees: row.trees,
-      first: row.first,
-      last: row.last,
-    })
+    orders.push(order_of(row, blocks, grades, sizes))
   })
 
   orders
+}
+
+fn order_of(row: OrderRow, blocks: Blocks, grades: Grades, sizes: Sizes) -> Order {
+  species = blocks.find_species(row.species)
+    else fail BadRow { reason: "the species \"{row.species}\" isn't in plantings.csv" }
+  size = sizes.find(row.size)
+    else fail BadRow { reason: "the size \"{row.size}\" isn't in sizes.csv" }
+  grade = grades.find(row.grade)
+    else fail BadRow { reason: "\"{row.grade}\" isn't a saleable grade in grades.csv" }
+  if row.first is some(first) and row.last is some(last) and last < first {
+    fail BadRow { reason: "the last season is before the first" }
+  }
+
+  Order {
+    buyer: row.buyer,
+    species,
+    size,
+    grade,
+    trees: row.trees,
+    first: row.first,
+    last: row.last,
+  }
+}
+
+pub data Request {
+  order: Order,
+  least: Count,  // The fewest trees that the buyer would take in a season.
+}
+
+data RequestRow {
+  buyer: Name,
+  species: Name,
+  size: Name,
+  grade: Name,
+  trees: Count,
+  first: Year?,
+  last: Year?,
+  least: Count?,
+}
+
+RequestRow is csv.Csv
+
+// The outlook has this many seasons.
+pub fn read_requests(file: Str, text: Str, farm: Farm, seasons: Size) -> List<Request> {
+  start = farm.blocks.season
+  end = start + seasons - 1
+  var requests = List<Request>()
+  sheet.each_row<RequestRow>(file, text, (row, _) => {
+    RequestRow { buyer, species, size, grade, trees, first, last, .. } = row
+    order_row = OrderRow { buyer, species, size, grade, trees, first, last }
+    order = order_of(order_row, farm.blocks, farm.grades, farm.sizes)
+    least = row.least else 0
+    if least > trees {
+      fail BadRow { reason: "\"least\" can't be more than \"trees\"" }
+    }
+
+    for year in [first else start, last else start] {
+      if year < start or year > end {
+        fail BadRow { reason: "{year} is outside the outlook's seasons, {start} to {end}" }
+      }
+    }
+
+    requests.push(Request { order, least })
+  })
+
+  requests
 }
