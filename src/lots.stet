@@ -75,7 +75,7 @@ pub fn thin(edit lots: List<Lot>, most: Count) {
 }
 
 // Cuts up to `wanted` trees from the lots at these positions, in that order, and returns how many.
-pub fn cut(edit lots: List<Lot>, positions: [Size], wanted: Count) -> Count {
+pub fn cut(edit lots: List<Lot>, positions: [Size], wanted: Size) -> Size {
   claim is_left_of(lots, old lots)
   claim total(lots) == total(old lots) - result
   claim result <= wanted

@@ -7,19 +7,22 @@ import ./grading { Grade, Grades, Sizes }
 import ./sheet { BadRow, Name }
 import ./units { Count, Year }
 
+// Its ranges are wider than a file's, to fit a promise with a margin, or in a season after 9999.
 pub data Order {
   buyer: Text,
   species: Size,
   size: Size,
   grade: Grade,  // The worst that the buyer accepts.
-  trees: Count,  // In each season.
-  first: Year?,
-  last: Year?,
+  trees: Size,   // In each season.
+  first: Int?,
+  last: Int?,
 }
 
 pub fn Order.is_due(self, season: Int) -> Bool {
   (@first else season) <= season <= (@last else season)
 }
+
+pub fn Order.for_trees(self, trees: Size) -> Order { Order { ..self, trees } }
 
 data OrderRow {
   buyer: Name,

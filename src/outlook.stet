@@ -5,9 +5,8 @@ import ./grading
 import ./lots { Carry, Lot, is_left_of, is_part_of, total }
 import ./orders { Order }
 import ./rates { Rates }
-import ./units { Count }
 
-pub data Fill { order: Order, trees: Count }
+pub data Fill { order: Order, trees: Size }
 
 pub fn Fill.short(self) -> Int { @order.trees - @trees }
 

@@ -1,6 +1,6 @@
 import ./fixtures { Rows }
 import ./rates { Loss }
-import ./units { Length }
+import ./units { Count, Length }
 
 // Block 0 is fir and block 1 is pine. Both grow by 0.5 a year.
 fn three_seasons(orders: Str, stock: [Lot], loss: Loss = 0) -> List<Season> {
@@ -16,7 +16,7 @@ fn fir(trees: Count, height: Length, grade: Size = 0) -> Lot {
   Lot { block: 0, grade, height, trees }
 }
 
-fn filled(seasons: [Season]) -> List<List<Count>> {
+fn filled(seasons: [Season]) -> List<List<Size>> {
   seasons.map(season => season.fills.map(fill => fill.trees))
 }
 
