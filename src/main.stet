@@ -6,7 +6,9 @@ import system
 import time
 import ./farm { Farm, Files }
 import ./misleading
+import ./orders { Request }
 import ./outlook { Forecast }
+import ./promises
 import ./rates { Loss, MinTrees, Policy, TooFewTrees }
 import ./report
 import ./sheet { Mistake }
@@ -22,6 +24,7 @@ data Options {
   min_trees: MinTrees = 10,  // the fewest trees measured again to learn a rate from
   assume_growth: Height?,    // yearly growth, if the whole farm has too few such trees
   assume_loss: Loss?,        // yearly loss, if the whole farm has too few such trees
+  requests: cli.File?,       // what buyers are asking for, to answer after the report
 }
 
 type Seasons = Int where 1 <= it <= 100
@@ -30,7 +33,8 @@ Options is cli.Cli {
   folder as "FOLDER",
   from as "--from YEAR",
   assume_growth as "--assume-growth HEIGHT",
-  assume_loss as "--assume-loss PERCENT"
+  assume_loss as "--assume-loss PERCENT",
+  requests as "--requests FILE"
 }
 
 fn main() -> u8 {
@@ -52,6 +56,7 @@ fn run(options: Options) -> Text {
   first_season = options.from else time.date(Clock.now()).year
   records = Farm.read(read_files(options.folder.path()), first_season)
   misleading.refuse(records)
+  asked = options.requests.map(file => read_requests(file, records, options.seasons))
   learned = rates.learn(records, Policy {
     min_trees: options.min_trees,
     assumed_growth: options.assume_growth,
@@ -61,7 +66,9 @@ fn run(options: Options) -> Text {
   stocks = stock.estimate(records, learned)
   standing = stocks.flat_map(estimate => estimate.lots)
   forecast = Forecast(records, learned, standing, options.seasons)
-  report.text(records, learned, stocks, forecast.project(records.orders))
+  usual = report.text(records, learned, stocks, forecast.project(records.orders))
+  requests = asked else return usual
+  usual + "\n" + report.answer(forecast, promises.answer(forecast, requests))
 }
 
 fn read_files(folder: Path) -> Files {
@@ -76,6 +83,11 @@ fn read_files(folder: Path) -> Files {
 }
 
 fn read_file(folder: Path, name: Str) -> Text { sheet.text_of(name, io.read("{folder}/{name}")) }
+
+fn read_requests(file: cli.File, records: Farm, seasons: Seasons) -> List<Request> {
+  text = sheet.text_of(file.text(), io.read(file.path()))
+  orders.read_requests(file.text(), text, records, seasons)
+}
 
 fn too_few_message(few: TooFewTrees) -> Text {
   "too few trees were measured again to learn the yearly {few.kind.name} "

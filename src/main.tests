@@ -452,3 +452,138 @@ test "the largest numbers that are accepted don't overflow" with scenarios {
     expect stdout.contains("1,000,000,000         -  899900000.00  1 tree in 1001")
   })
 }
+
+const requests_header = "buyer,species,size,grade,trees,first,last,least"
+
+// Returns the walks of 2026 and 2027, for trees that grew by 1 to the heights in the notes.
+fn grown_to(block: Str, notes: Str) -> Text {
+  before = notes.replace("5.5", "4.5").replace("6.5", "5.5").replace("7.5", "6.5")
+  walk(block, 2026, before.replace("dead", "5.5")) + walk(block, 2027, notes)
+}
+
+// Block A has 500 trees of 6.5 and 500 of 5.5, and loses none.
+fn two_heights(standing: Str) -> Rows {
+  Rows { samples: grown_to("A", "6.5 ".repeat(5) + "5.5 ".repeat(5)), orders: standing }
+}
+
+// Expects this answer, after just the report that's printed without requests.
+fn expect_answer(rows: Rows, seasons: Int, asking: Str, answer: Str) {
+  with_farm(rows, () => {
+    write_file("farm/sizes.csv", "size,from,below\n6-7 ft,6,7\n7-8 ft,7,8")
+    write_file("requests.csv", "{requests_header}\n{asking}")
+    command = "farm --from 2027 --seasons {seasons} --min-trees 5"
+    expect run_command("{command} --requests requests.csv")
+      == CommandResult { stdout: "{run_command(command).stdout}\n{answer}\n" }
+  })
+}
+
+test "requests are answered from the top, and earlier promises are protected" with scenarios {
+  asking = """
+    Mart,Fir,7-8 ft,No. 1,150,2028,2029,
+    Church,Fir,6-7 ft,No. 1,100,,2028,
+    Club,Fir,6-7 ft,No. 1,10,2029,,
+    """
+
+  expect_answer(two_heights("Lot,Fir,7-8 ft,No. 1,300,2028,"), 3, asking, """
+    REQUESTS: 400 promised of 510 asked
+    Orders after 2029 aren't protected.
+    Buyer   Species  Size    Grade  Season  Asked  Promised  Limited by
+    Mart    Fir      7-8 ft  No. 1    2028    150       150  -
+    Mart    Fir      7-8 ft  No. 1    2029    150       150  -
+    Church  Fir      6-7 ft  No. 1    2027    100        50  Mart in 2028
+    Church  Fir      6-7 ft  No. 1    2028    100        50  Mart in 2029
+    Club    Fir      6-7 ft  No. 1    2029     10         -  too few trees
+    """)
+}
+
+test "a promise doesn't make a short order shorter" with scenarios {
+  rows = Rows {
+    plantings: "A,Fir,2020,1000,1\nP,Pine,2020,200,1",
+    samples: grown_to("A", "6.5 ".repeat(4) + "6.5:gap 6.5:rot ".repeat(3))
+      + grown_to("P", "6.5 ".repeat(5)),
+    orders: "Hotel,Fir,7-8 ft,Premium,450,2028,2028",
+  }
+
+  asking = """
+    Florist,Fir,6-7 ft,Premium,50,2027,2027,
+    Mart,Fir,6-7 ft,No. 1,400,2027,2027,
+    Mart,Pine,6-7 ft,No. 1,1000000000,2027,2027,
+    """
+
+  expect_answer(rows, 2, asking, """
+    REQUESTS: 500 promised of 1,000,000,450 asked
+    Buyer    Species  Size    Grade    Season          Asked  Promised  Limited by
+    Florist  Fir      6-7 ft  Premium    2027             50         -  Hotel in 2028
+    Mart     Fir      6-7 ft  No. 1      2027            400       300  Hotel in 2028
+    Mart     Pine     6-7 ft  No. 1      2027  1,000,000,000       200  too few trees
+    """)
+}
+
+test "a request whose least isn't met is told how many are spare" with scenarios {
+  asking = """
+    Truck,Fir,6-7 ft,No. 1,400,,,250
+    Van,Fir,6-7 ft,No. 1,250,2027,2027,200
+    Cart,Fir,6-7 ft,No. 1,20,2027,2027,10
+    """
+
+  expect_answer(two_heights("Lot,Fir,7-8 ft,No. 1,300,2028,2028"), 2, asking, """
+    REQUESTS: 600 promised of 1,070 asked
+    Buyer  Species  Size    Grade  Season  Asked  Promised  Limited by
+    Truck  Fir      6-7 ft  No. 1    2027    400         -  only 200 to spare
+    Truck  Fir      6-7 ft  No. 1    2028    400       400  -
+    Van    Fir      6-7 ft  No. 1    2027    250       200  Lot in 2028
+    Cart   Fir      6-7 ft  No. 1    2027     20         -  Lot in 2028
+    """)
+}
+
+test "a rounded death doesn't limit a promise of other trees" with scenarios {
+  rows = Rows {
+    plantings: "A,Fir,2020,21,1",
+    samples: grown_to("A", "7.5 ".repeat(11) + "6.5:gap ".repeat(9) + "dead"),
+    orders: "Shop,Fir,7-8 ft,No. 1,1,2027,2027\nLot,Fir,7-8 ft,No. 1,9,2028,2028",
+  }
+
+  expect_answer(
+    rows,
+    2,
+    "Mart,Fir,7-8 ft,No. 1,20,2027,2027,",
+    """
+      REQUESTS: 10 promised of 20 asked
+      Buyer  Species  Size    Grade  Season  Asked  Promised  Limited by
+      Mart   Fir      7-8 ft  No. 1    2027     20        10  too few trees
+      """,
+  )
+}
+
+test "the answer warns only of orders for trees after the last season" with scenarios {
+  (order, warns) = each(
+    ("1,,", true),
+    ("1,2040,2040", true),
+    ("1,,2029", true),
+    ("1,,2028", false),
+    ("0,,", false),
+  )
+  warning = if warns { "Orders after 2028 aren't protected.\n" } else { "" }
+  expect_answer(
+    two_heights("Lot,Fir,7-8 ft,No. 1,{order}"),
+    2,
+    "",
+    "REQUESTS: 0 promised of 0 asked\n{warning}"
+      + "Buyer  Species  Size  Grade  Season  Asked  Promised  Limited by",
+  )
+}
+
+test "a mistake in the requests exits with 1, and a missing file with 2" with scenarios {
+  with_farm(two_heights(""), () => {
+    command = "farm --from 2027 --seasons 2 --min-trees 5 --requests asks.csv"
+    expect run_command(command)
+      == CommandResult { exit_code: 2, stderr: "treecrop: asks.csv: no such file or folder\n" }
+
+    asking = "Mart,Fir,6-7,No. 1,100,,,\nClub,Fir,7-8,No. 1,100,2028,2029,"
+    write_file("asks.csv", "{requests_header}\n{asking}")
+    expect run_command(command) == CommandResult {
+      exit_code: 1,
+      stderr: "treecrop: asks.csv, line 3: 2029 is outside the outlook's seasons, 2027 to 2028\n",
+    }
+  })
+}

@@ -22,6 +22,10 @@ pub fn Order.is_due(self, season: Int) -> Bool {
   (@first else season) <= season <= (@last else season)
 }
 
+pub fn Order.is_due_after(self, season: Int) -> Bool {
+  not (@last is some(last) and last <= season)
+}
+
 pub fn Order.for_trees(self, trees: Size) -> Order { Order { ..self, trees } }
 
 data OrderRow {

@@ -68,7 +68,9 @@ fn Book.new(forecast: Forecast, take orders: List<Order>) -> Book {
   Book { seasons: forecast.project(orders), orders }
 }
 
-fn Book.adding(self, forecast: Forecast, order: Order) -> Book { Book(forecast, @orders + [order]) }
+fn Book.adding(self, forecast: Forecast, order: Order) -> Book {
+  Book(forecast, copy @orders + [order])
+}
 
 // Returns none if the order would be filled in full, and nobody in the book would get fewer trees.
 fn Book.objection(self, forecast: Forecast, order: Order) -> Limit? {

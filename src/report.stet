@@ -3,7 +3,9 @@
 import unicode { Align }
 import ./farm { Farm }
 import ./lots { Lot }
-import ./outlook { Season }
+import ./orders { Order }
+import ./outlook { Forecast, Season }
+import ./promises { Limit, Promise }
 import ./rates { Rates, Source }
 import ./samples { Tree }
 import ./stock { Stock }
@@ -93,17 +95,19 @@ fn short_orders(farm: Farm, season: Season) -> Text {
   var rows: List<List<Text>> = [["Short order", "Species", "Size", "Grade", "Ordered", "Short"]]
   for fill in season.fills {
     if fill.short() == 0 { continue }
-    rows.push([
-      fill.order.buyer,
-      farm.blocks.species[fill.order.species],
-      farm.sizes.bands[fill.order.size].size,
-      farm.grades.names[fill.order.grade],
-      number(fill.order.trees),
-      number(fill.short()),
-    ])
+    rows.push(order_cells(farm, fill.order) + [number(fill.order.trees), number(fill.short())])
   }
 
   columns(rows, names: 4, numbers: 2)
+}
+
+fn order_cells(farm: Farm, order: Order) -> List<Text> {
+  [
+    order.buyer,
+    farm.blocks.species[order.species],
+    farm.sizes.bands[order.size].size,
+    farm.grades.names[order.grade],
+  ]
 }
 
 fn stock_section(farm: Farm, stocks: [Stock]) -> Text {
@@ -175,6 +179,43 @@ fn source_label(source: Source, species: Str) -> Text {
     :species(trees) => "borrowed from {species}, {trees.with_noun("tree")}"
     :farm(trees) => "borrowed from the whole farm, {trees.with_noun("tree")}"
     :assumed => "assumed"
+  }
+}
+
+// The section that follows the report if buyers have made requests.
+pub fn answer(forecast: Forecast, made: [Promise]) -> Text {
+  farm = forecast.farm
+  promised = made.sum(promise => promise.order.trees)
+  asked = made.sum(promise => promise.asked)
+  var lines = "REQUESTS: {promised.with_commas()} promised of {asked.with_commas()} asked\n"
+
+  last = farm.blocks.season + forecast.prospects.size - 1
+  if farm.orders.any(order => order.trees > 0 and order.is_due_after(last)) {
+    lines += "Orders after {last} aren't protected.\n"
+  }
+
+  var rows: List<List<Text>> = [
+    ["Buyer", "Species", "Size", "Grade", "Season", "Asked", "Promised", "Limited by"],
+  ]
+  for promise in made {
+    rows.push(
+      order_cells(farm, promise.order) + [
+        "{promise.season}",
+        number(promise.asked),
+        number(promise.order.trees),
+        limit_label(promise.limit),
+      ]
+    )
+  }
+
+  lines + columns(rows, names: 4, numbers: 3)
+}
+
+fn limit_label(limit: Limit?) -> Text {
+  match (limit else return "-") {
+    :below_least(spare) => "only {spare.with_commas()} to spare"
+    :too_few_trees => "too few trees"
+    :hurts(buyer, season) => "{buyer} in {season}"
   }
 }
 
