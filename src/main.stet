@@ -8,7 +8,7 @@ import ./farm { Farm, Files }
 import ./misleading
 import ./orders { Request }
 import ./outlook { Forecast }
-import ./promises
+import ./promises { Margin }
 import ./rates { Loss, MinTrees, Policy, TooFewTrees }
 import ./report
 import ./sheet { Mistake }
@@ -25,7 +25,8 @@ data Options {
   assume_growth: Height?,    // yearly growth, if the whole farm has too few such trees
   assume_loss: Loss?,        // yearly loss, if the whole farm has too few such trees
   requests: cli.File?,       // what buyers are asking for, to answer after the report
-}
+  margin: Margin?,           // how much larger all orders and promises could be (default: 0)
+} where margin is none or requests is not none, "--margin needs --requests"
 
 type Seasons = Int where 1 <= it <= 100
 
@@ -34,7 +35,8 @@ Options is cli.Cli {
   from as "--from YEAR",
   assume_growth as "--assume-growth HEIGHT",
   assume_loss as "--assume-loss PERCENT",
-  requests as "--requests FILE"
+  requests as "--requests FILE",
+  margin as "--margin PERCENT"
 }
 
 fn main() -> u8 {
@@ -68,7 +70,8 @@ fn run(options: Options) -> Text {
   forecast = Forecast(records, learned, standing, options.seasons)
   usual = report.text(records, learned, stocks, forecast.project(records.orders))
   requests = asked else return usual
-  usual + "\n" + report.answer(forecast, promises.answer(forecast, requests))
+  margin = options.margin else 0
+  usual + "\n" + report.answer(forecast, promises.answer(forecast, requests, margin), margin)
 }
 
 fn read_files(folder: Path) -> Files {

@@ -467,12 +467,12 @@ fn two_heights(standing: Str) -> Rows {
 }
 
 // Expects this answer, after just the report that's printed without requests.
-fn expect_answer(rows: Rows, seasons: Int, asking: Str, answer: Str) {
+fn expect_answer(rows: Rows, seasons: Int, asking: Str, answer: Str, options: Str = "") {
   with_farm(rows, () => {
     write_file("farm/sizes.csv", "size,from,below\n6-7 ft,6,7\n7-8 ft,7,8")
     write_file("requests.csv", "{requests_header}\n{asking}")
     command = "farm --from 2027 --seasons {seasons} --min-trees 5"
-    expect run_command("{command} --requests requests.csv")
+    expect run_command("{command} --requests requests.csv {options}")
       == CommandResult { stdout: "{run_command(command).stdout}\n{answer}\n" }
   })
 }
@@ -585,5 +585,70 @@ test "a mistake in the requests exits with 1, and a missing file with 2" with sc
       exit_code: 1,
       stderr: "treecrop: asks.csv, line 3: 2029 is outside the outlook's seasons, 2027 to 2028\n",
     }
+  })
+}
+
+test "a margin holds trees back, and is rounded up" with scenarios {
+  asking = "Mart,Fir,6-7 ft,No. 1,600,,,\nClub,Fir,6-7 ft,No. 1,5,2027,2027,"
+  expect_answer(
+    two_heights("Lot,Fir,7-8 ft,No. 1,301,2028,2028"),
+    2,
+    asking,
+    """
+      REQUESTS: 531 promised of 1,205 asked, with a margin of 20%
+      Buyer  Species  Size    Grade  Season  Asked  Promised  Limited by
+      Mart   Fir      6-7 ft  No. 1    2027    600       115  margin
+      Mart   Fir      6-7 ft  No. 1    2028    600       416  margin
+      Club   Fir      6-7 ft  No. 1    2027      5         -  margin
+      """,
+    "--margin 20",
+  )
+}
+
+test "a promise has to pass without the margin as well as with it" with scenarios {
+  rows = Rows {
+    samples: grown_to("A", "6.5 ".repeat(4) + "6.5:gap ".repeat(2) + "7.5 ".repeat(4)),
+    orders: "Lot,Fir,6-7 ft,No. 1,150,2027,2027\nHotel,Fir,7-8 ft,No. 1,450,2028,2028",
+  }
+
+  asking = "Mart,Fir,6-7 ft,No. 1,100,2027,2027,\nClub,Fir,7-8 ft,No. 1,300,2027,2027,"
+  expect_answer(
+    rows,
+    2,
+    asking,
+    """
+      REQUESTS: 266 promised of 400 asked, with a margin of 50%
+      Buyer  Species  Size    Grade  Season  Asked  Promised  Limited by
+      Mart   Fir      6-7 ft  No. 1    2027    100         -  Hotel in 2028
+      Club   Fir      7-8 ft  No. 1    2027    300       266  margin
+      """,
+    "--margin 50",
+  )
+}
+
+test "a margin is a whole number from 0 to 100, and needs requests" with scenarios {
+  with_farm(two_heights(""), () => {
+    write_file("asks.csv", requests_header)
+    command = "farm --from 2027 --min-trees 5"
+    for option in ["-1", "101", "2.5"] {
+      expect run_command("{command} --requests asks.csv --margin {option}").exit_code == 2
+    }
+
+    for option in ["0", "20"] {
+      expect run_command("{command} --margin {option}").exit_code == 2
+    }
+
+    expect run_command("{command} --requests asks.csv --margin 0")
+      == run_command("{command} --requests asks.csv")
+  })
+}
+
+test "the largest requests are answered, even in seasons after 9999" with scenarios {
+  rows = Rows { plantings: "A,Fir,9999,1000000000,", samples: walk("A", 9999, "6") }
+  with_farm(rows, () => {
+    write_file("asks.csv", "{requests_header}\nAnn,Fir,6-7,No. 1,1000000000,,,")
+    rates = "--assume-growth 0 --assume-loss 0"
+    expect run_command("farm --from 9999 {rates} --requests asks.csv --margin 100").stdout
+      .contains("REQUESTS: 500,000,000 promised of 5,000,000,000 asked, with a margin of 100%\n")
   })
 }

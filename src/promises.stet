@@ -3,8 +3,10 @@
 import ./orders { Order, Request }
 import ./outlook { Forecast, Season }
 
+pub type Margin = Int where 0 <= it <= 100  // In percent.
+
 // Why a request wasn't promised all that it asked for.
-pub type Limit = below_least(spare: Size) | too_few_trees | hurts(buyer: Text, season: Int)
+pub type Limit = below_least(spare: Size) | too_few_trees | hurts(buyer: Text, season: Int) | margin
 
 // The answer to one request in one season.
 pub data Promise {
@@ -14,15 +16,14 @@ pub data Promise {
   limit: Limit?,
 }
 
-pub fn answer(forecast: Forecast, requests: [Request]) -> List<Promise> {
-  var book = Book(forecast, forecast.farm.orders), promises = List<Promise>()
+pub fn answer(forecast: Forecast, requests: [Request], margin: Margin) -> List<Promise> {
+  var booked = copy forecast.farm.orders, promises = List<Promise>()
   for request in requests {
     for ahead in 0..forecast.prospects.size {
       season = forecast.farm.blocks.season + ahead
       if not request.order.is_due(season) { continue }
-      wanted = Order { ..request.order, first: season, last: season }
-      promise = decide(forecast, book, wanted, season, request.least)
-      if promise.order.trees > 0 { book = book.adding(forecast, promise.order) }
+      promise = decide(forecast, booked, request, season, margin)
+      if promise.order.trees > 0 { booked.push(promise.order) }
       promises.push(promise)
     }
   }
@@ -30,58 +31,69 @@ pub fn answer(forecast: Forecast, requests: [Request]) -> List<Promise> {
   promises
 }
 
-fn decide(forecast: Forecast, book: Book, wanted: Order, season: Int, least: Size) -> Promise {
-  spare = most_that_pass(forecast, book, wanted)
+// `booked` has the standing orders, and then the earlier promises.
+fn decide(
+  forecast: Forecast,
+  booked: [Order],
+  request: Request,
+  season: Int,
+  margin: Margin,
+) -> Promise {
+  wanted = Order { ..request.order, first: season, last: season }
+  exact = Trial(forecast, booked, 0)
+  padded = Trial(forecast, booked, margin)
+  spare = most_that_pass(wanted.trees, trees => {
+    order = wanted.for_trees(trees)
+    padded.objection(order) is none and (margin == 0 or exact.objection(order) is none)
+  })
+
   limit: Limit? = if spare == wanted.trees {
     none
-  } else if 0 < spare < least {
+  } else if 0 < spare < request.least {
     :below_least(spare)
   } else {
-    book.objection(forecast, wanted.for_trees(spare + 1))
+    exact.objection(wanted.for_trees(spare + 1)) else :margin
   }
 
-  trees = if spare < least { 0 } else { spare }
+  trees = if spare < request.least { 0 } else { spare }
   Promise { order: wanted.for_trees(trees), season, asked: wanted.trees, limit }
 }
 
 // A smaller promise never leaves a lot with fewer trees, so every count below one that passes does
 // too, and the search can halve its range.
-fn most_that_pass(forecast: Forecast, book: Book, wanted: Order) -> Size {
-  if book.objection(forecast, wanted) is none { return wanted.trees }
-  var passing = 0, failing = wanted.trees
+fn most_that_pass(asked: Size, passes: fn(Size) -> Bool) -> Size {
+  if passes(asked) { return asked }
+  var passing = 0, failing = asked
   while failing - passing > 1 {
     middle = (passing + failing) / 2
-    if book.objection(forecast, wanted.for_trees(middle)) is none {
-      passing = middle
-    } else {
-      failing = middle
-    }
+    if passes(middle) { passing = middle } else { failing = middle }
   }
 
   passing
 }
 
-// The standing orders and the promises so far, and how they're filled.
-type Book { orders: List<Order>, seasons: List<Season> }
+// Tries one more order after those that are booked, with all of them larger by a margin.
+type Trial { forecast: read Forecast, margin: Margin, booked: List<Order>, before: List<Season> }
 
-fn Book.new(forecast: Forecast, take orders: List<Order>) -> Book {
-  Book { seasons: forecast.project(orders), orders }
+fn Trial.new(forecast: Forecast, booked: [Order], margin: Margin) -> Trial {
+  larger = booked.map(order => enlarged(order, margin))
+  Trial { forecast, margin, before: forecast.project(larger), booked: larger }
 }
 
-fn Book.adding(self, forecast: Forecast, order: Order) -> Book {
-  Book(forecast, copy @orders + [order])
+fn enlarged(order: Order, margin: Margin) -> Order {
+  order.for_trees((order.trees * (100 + margin)).ceil_div(100))
 }
 
-// Returns none if the order would be filled in full, and nobody in the book would get fewer trees.
-fn Book.objection(self, forecast: Forecast, order: Order) -> Limit? {
-  after = @adding(forecast, order).seasons
-  for ahead, season in @seasons {
+// Returns none if the order would be filled in full, and nobody would get fewer trees.
+fn Trial.objection(self, order: Order) -> Limit? {
+  after = @forecast.project(@booked + [enlarged(order, @margin)])
+  for ahead, season in @before {
     if after[ahead].fills[season.fills.size..].any(fill => fill.short() > 0) {
       return :too_few_trees
     }
   }
 
-  for ahead, season in @seasons {
+  for ahead, season in @before {
     for at, fill in season.fills {
       if after[ahead].fills[at].trees < fill.trees { return :hurts(fill.order.buyer, season.year) }
     }

@@ -4,11 +4,17 @@ import ./rates { Loss, Rates }
 import ./units { Count, Length }
 
 // The outlook runs from 2027 to 2029. Blocks 0 and 1 are fir, and grow by 1 and by 0.5 a year.
-fn answers(stock: [Lot], standing: Str, asking: Str, loss: Loss = 0) -> List<Promise> {
+fn answers(
+  stock: [Lot],
+  standing: Str,
+  asking: Str,
+  loss: Loss = 0,
+  margin: Margin = 0,
+) -> List<Promise> {
   farm = Rows { plantings: "A,Fir,2020,9,\nB,Fir,2020,9,", orders: standing }.farm()
   header = "buyer,species,size,grade,trees,first,last,least"
   requests = orders.read_requests("requests.csv", "{header}\n{asking}", farm, 3)
-  answer(Forecast(farm, growing(loss), stock, 3), requests)
+  answer(Forecast(farm, growing(loss), stock, 3), requests, margin)
 }
 
 fn growing(loss: Loss) -> List<Rates> {
@@ -47,6 +53,17 @@ test "a request for no trees has all that it asked for" {
   expect outcomes(answers([], "", "Ann,Fir,6-7,No. 1,0,,2027,")) == [(0, none)]
 }
 
+test "a margin can take an order above the largest count that a file may have" {
+  stock = [fir(1_000_000_000, 6), fir(1_000_000_000, 6.5), fir(1_000_000_000, 6.75)]
+  promises = answers(
+    stock,
+    "Lot,Fir,6-7,No. 1,1000000000,,2027",
+    "Ann,Fir,6-7,No. 1,1000000000,,2027,",
+    margin: 100,
+  )
+  expect outcomes(promises) == [(500_000_000, :margin)]
+}
+
 type Few = Int where 0 <= it <= 12
 type Bit = Int where 0 <= it <= 1
 type Quarters = Int where 20 <= it <= 31
@@ -54,7 +71,14 @@ type Ahead = Int where 0 <= it <= 2
 data DrawnLot { block: Bit, grade: Bit, height: Quarters, trees: Few }
 data DrawnOrder { size: Bit, grade: Bit, trees: Few, from: Ahead, to: Ahead, least: Few }
 type DrawnOrders = List<DrawnOrder> where it.size <= 4
-data Drawn { lots: [DrawnLot; 8], standing: DrawnOrders, asking: DrawnOrders, loss: Loss }
+
+data Drawn {
+  lots: [DrawnLot; 8],
+  standing: DrawnOrders,
+  asking: DrawnOrders,
+  loss: Loss,
+  margin: Margin,
+}
 
 fn Drawn.stock(self) -> List<Lot> {
   @lots.sorted_by(lot => lot.block).map(lot => Lot {
@@ -81,7 +105,7 @@ fn Drawn.answers(self) -> List<Promise> {
       + ",{min(order.least, order.trees)}\n"
   }
 
-  answers(@stock(), standing, asking, @loss)
+  answers(@stock(), standing, asking, @loss, @margin)
 }
 
 // A line of orders.csv for one season.
@@ -118,13 +142,21 @@ fn Drawn.fault(self, sales: [Sale], extra: Sale) -> Limit? {
   :hurts(sales[first].buyer, 2027 + sales[first].ahead)
 }
 
+fn Drawn.passes(self, sales: [Sale], extra: Sale) -> Bool {
+  @fault(sales, extra) is none and @fault(sales.map(sale => @padded(sale)), @padded(extra)) is none
+}
+
+fn Drawn.padded(self, sale: Sale) -> Sale {
+  Sale { ..sale, trees: sale.trees + (sale.trees * @margin + 99) / 100 }
+}
+
 test "the answers match a model that tries every count by editing the orders" (drawn: Drawn) {
   var sales = sales_of("O", drawn.standing), expected = List<(Int, Limit?)>()
   for wanted in sales_of("R", drawn.asking) {
     var spare = wanted.trees
-    while drawn.fault(sales, Sale { ..wanted, trees: spare }) is not none { spare -= 1 }
+    while not drawn.passes(sales, Sale { ..wanted, trees: spare }) { spare -= 1 }
     trees = if spare < min(wanted.order.least, wanted.trees) { 0 } else { spare }
-    var limit = drawn.fault(sales, Sale { ..wanted, trees: trees + 1 })
+    var limit: Limit? = drawn.fault(sales, Sale { ..wanted, trees: trees + 1 }) else :margin
     if trees < spare { limit = :below_least(spare) }
     if trees == wanted.trees { limit = none }
     expected.push((trees, limit))

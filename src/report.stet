@@ -5,7 +5,7 @@ import ./farm { Farm }
 import ./lots { Lot }
 import ./orders { Order }
 import ./outlook { Forecast, Season }
-import ./promises { Limit, Promise }
+import ./promises { Limit, Margin, Promise }
 import ./rates { Rates, Source }
 import ./samples { Tree }
 import ./stock { Stock }
@@ -183,11 +183,12 @@ fn source_label(source: Source, species: Str) -> Text {
 }
 
 // The section that follows the report if buyers have made requests.
-pub fn answer(forecast: Forecast, made: [Promise]) -> Text {
+pub fn answer(forecast: Forecast, made: [Promise], margin: Margin) -> Text {
   farm = forecast.farm
   promised = made.sum(promise => promise.order.trees)
   asked = made.sum(promise => promise.asked)
-  var lines = "REQUESTS: {promised.with_commas()} promised of {asked.with_commas()} asked\n"
+  var lines = "REQUESTS: {promised.with_commas()} promised of {asked.with_commas()} asked"
+  lines += if margin > 0 { ", with a margin of {margin}%\n" } else { "\n" }
 
   last = farm.blocks.season + forecast.prospects.size - 1
   if farm.orders.any(order => order.trees > 0 and order.is_due_after(last)) {
@@ -216,6 +217,7 @@ fn limit_label(limit: Limit?) -> Text {
     :below_least(spare) => "only {spare.with_commas()} to spare"
     :too_few_trees => "too few trees"
     :hurts(buyer, season) => "{buyer} in {season}"
+    :margin => "margin"
   }
 }
 
