@@ -71,7 +71,8 @@ fn run(options: Options) -> Text {
   usual = report.text(records, learned, stocks, forecast.project(records.orders))
   requests = asked else return usual
   margin = options.margin else 0
-  usual + "\n" + report.answer(forecast, promises.answer(forecast, requests, margin), margin)
+  made = promises.answer(forecast, requests, margin)
+  usual + "\n" + report.answer(forecast, stocks, made, margin)
 }
 
 fn read_files(folder: Path) -> Files {

@@ -652,3 +652,54 @@ test "the largest requests are answered, even in seasons after 9999" with scenar
       .contains("REQUESTS: 500,000,000 promised of 5,000,000,000 asked, with a margin of 100%\n")
   })
 }
+
+test "a promise is labeled with its own trees on borrowed growth" with scenarios {
+  rows = Rows {
+    plantings: "A,Fir,2020,1000,1\nYoung,Fir,2027,500,5",
+    samples: grown_to("A", "5.5 ".repeat(9) + "dead"),
+    orders: "Lot,Fir,6-7 ft,No. 1,700,2028,2028",
+  }
+
+  expect_answer(
+    rows,
+    2,
+    "Mart,Fir,6-7 ft,No. 1,1000,2028,,",
+    """
+      REQUESTS: 560 promised of 1,000 asked
+      Buyer  Species  Size    Grade  Season  Asked  Promised  Limited by
+      Mart   Fir      6-7 ft  No. 1    2028  1,000       560  too few trees  450 on borrowed growth
+      """,
+  )
+}
+
+// Mart would get 400 of A's 500 trees, but Club's promise leaves it only 250 of them.
+test "labels count a promise's trees once all are made, with no margin" with scenarios {
+  rows = Rows { ..two_heights(""), plantings: "A,Fir,2020,1000,1\nYoung,Fir,2027,500,6" }
+  asking = "Mart,Fir,7-8 ft,No. 1,400,2028,,\nClub,Fir,6-7 ft,No. 1,250,,2027,"
+  expect_answer(
+    rows,
+    2,
+    asking,
+    """
+      REQUESTS: 650 promised of 650 asked, with a margin of 10%
+      Buyer  Species  Size    Grade  Season  Asked  Promised  Limited by
+      Mart   Fir      7-8 ft  No. 1    2028    400       400  -           150 on borrowed growth
+      Club   Fir      6-7 ft  No. 1    2027    250       250  -
+      """,
+    "--margin 10",
+  )
+}
+
+test "a promise is labeled with its trees on assumed growth" with scenarios {
+  with_farm(Rows { samples: walk("A", 2027, "6") }, () => {
+    write_file("asks.csv", "{requests_header}\nAnn,Fir,6-7,No. 1,10,,,")
+    rates = "--assume-growth 0.5 --assume-loss 0"
+    expect run_command("farm --from 2027 --seasons 3 {rates} --requests asks.csv").stdout
+      .ends_with("""
+        Ann    Fir      6-7   No. 1    2027     10        10  -
+        Ann    Fir      6-7   No. 1    2028     10        10  -              10 on assumed growth
+        Ann    Fir      6-7   No. 1    2029     10         -  too few trees
+
+        """)
+  })
+}

@@ -177,6 +177,20 @@ spec fn is_short_only_when_sold_out(farm: Farm, fills: [Fill], unsold: [Lot]) ->
   }
 }
 
+// Returns the trees that an order gets from a season's standing lots, after the earlier orders.
+pub fn lots_for(farm: Farm, season: Season, earlier: [Order], order: Order) -> List<Lot> {
+  on_offer = offers(farm, season.standing)
+  before = sell(farm, on_offer, earlier, season.year, season.standing).unsold
+  after = sell(farm, on_offer, [order], season.year, before).unsold
+  var sold = List<Lot>()
+  for at, lot in before {
+    trees = lot.trees - after[at].trees
+    if trees > 0 { sold.push(Lot { ..lot, trees }) }
+  }
+
+  sold
+}
+
 // Fills the orders in the order that they're listed.
 fn sell(
   farm: Farm,

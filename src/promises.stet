@@ -1,5 +1,6 @@
 // Works out how many trees each request can be promised, without leaving anyone else with fewer.
 
+import ./lots { Lot }
 import ./orders { Order, Request }
 import ./outlook { Forecast, Season }
 
@@ -17,18 +18,31 @@ pub data Promise {
 }
 
 pub fn answer(forecast: Forecast, requests: [Request], margin: Margin) -> List<Promise> {
-  var booked = copy forecast.farm.orders, promises = List<Promise>()
+  var promises = List<Promise>()
   for request in requests {
     for ahead in 0..forecast.prospects.size {
       season = forecast.farm.blocks.season + ahead
       if not request.order.is_due(season) { continue }
-      promise = decide(forecast, booked, request, season, margin)
-      if promise.order.trees > 0 { booked.push(promise.order) }
-      promises.push(promise)
+      promises.push(decide(forecast, recorded(forecast, promises), request, season, margin))
     }
   }
 
   promises
+}
+
+// Returns the trees that each promise gets once all of them are made. That can differ from what it
+// would get alone, since a later promise may be for an earlier season.
+pub fn lots_of(forecast: Forecast, promises: [Promise]) -> List<List<Lot>> {
+  seasons = forecast.project(recorded(forecast, promises))
+  List.filled_by(promises.size, at => {
+    season = seasons[promises[at].season - forecast.farm.blocks.season]
+    outlook.lots_for(forecast.farm, season, recorded(forecast, promises[..at]), promises[at].order)
+  })
+}
+
+// Returns the orders that orders.csv would have, with these promises added at its end.
+fn recorded(forecast: Forecast, promises: [Promise]) -> List<Order> {
+  forecast.farm.orders + promises.map(promise => promise.order).filter(order => order.trees > 0)
 }
 
 // `booked` has the standing orders, and then the earlier promises.

@@ -76,6 +76,11 @@ fn supply_row(farm: Farm, line: Supply) -> List<Text> {
   ]
   counts = line.by_grade + [line.saleable(), line.ordered, line.short, line.unsold()]
   row += counts.map(number)
+  add_labels(edit row, line)
+  row
+}
+
+fn add_labels(edit row: List<Text>, line: Supply) {
   if line.on_borrowed_growth > 0 {
     row.push("{number(line.on_borrowed_growth)} on borrowed growth")
   }
@@ -83,8 +88,6 @@ fn supply_row(farm: Farm, line: Supply) -> List<Text> {
   if line.on_assumed_growth > 0 {
     row.push("{number(line.on_assumed_growth)} on assumed growth")
   }
-
-  row
 }
 
 spec fn has_label(row: [Text], trees: Int, words: [u8]) -> Bool {
@@ -183,7 +186,7 @@ fn source_label(source: Source, species: Str) -> Text {
 }
 
 // The section that follows the report if buyers have made requests.
-pub fn answer(forecast: Forecast, made: [Promise], margin: Margin) -> Text {
+pub fn answer(forecast: Forecast, stocks: [Stock], made: [Promise], margin: Margin) -> Text {
   farm = forecast.farm
   promised = made.sum(promise => promise.order.trees)
   asked = made.sum(promise => promise.asked)
@@ -198,15 +201,16 @@ pub fn answer(forecast: Forecast, made: [Promise], margin: Margin) -> Text {
   var rows: List<List<Text>> = [
     ["Buyer", "Species", "Size", "Grade", "Season", "Asked", "Promised", "Limited by"],
   ]
-  for promise in made {
-    rows.push(
-      order_cells(farm, promise.order) + [
-        "{promise.season}",
-        number(promise.asked),
-        number(promise.order.trees),
-        limit_label(promise.limit),
-      ]
-    )
+  for at, sold in promises.lots_of(forecast, made) {
+    promise = made[at]
+    var row = order_cells(farm, promise.order)
+    row += ["{promise.season}", number(promise.asked), number(promise.order.trees)]
+    row.push(limit_label(promise.limit))
+    for _, line in supply.count_trees(farm, forecast.rates, stocks, promise.season, sold) {
+      add_labels(edit row, line)
+    }
+
+    rows.push(row)
   }
 
   lines + columns(rows, names: 4, numbers: 3)

@@ -36,7 +36,7 @@ pub fn of_season(farm: Farm, rates: [Rates], stocks: [Stock], season: Season) ->
       or has_no_trees(product, farm, season.standing) and has_no_orders(product, season.fills)
   }
 
-  var supplies = count_trees(farm, rates, stocks, season)
+  var supplies = count_trees(farm, rates, stocks, season.year, season.standing)
   for at, fill in season.fills {
     invariant every product, supply in supplies {
       supply.product == product
@@ -60,43 +60,42 @@ pub fn of_season(farm: Farm, rates: [Rates], stocks: [Stock], season: Season) ->
   supplies.values().sorted_by(supply => (supply.product.species, supply.product.size))
 }
 
-fn count_trees(
+pub fn count_trees(
   farm: Farm,
   rates: [Rates],
   stocks: [Stock],
-  season: Season,
+  year: Int,
+  standing: [Lot],
 ) -> Map<Product, Supply> {
   claim every product, supply in result {
     supply.product == product
       and counts_orders(supply, [])
-      and counts_grades(supply, farm, season.standing)
-      and is_labeled(supply, farm, rates, stocks, season.year, season.standing)
+      and counts_grades(supply, farm, standing)
+      and is_labeled(supply, farm, rates, stocks, year, standing)
   }
 
-  claim every product: Product {
-    result.has(product) or has_no_trees(product, farm, season.standing)
-  }
+  claim every product: Product { result.has(product) or has_no_trees(product, farm, standing) }
 
   var supplies = Map<Product, Supply>()
-  for at, lot in season.standing {
+  for at, lot in standing {
     invariant every product, supply in supplies {
       supply.product == product
         and counts_orders(supply, [])
-        and counts_grades(supply, farm, season.standing[..at])
-        and is_labeled(supply, farm, rates, stocks, season.year, season.standing[..at])
+        and counts_grades(supply, farm, standing[..at])
+        and is_labeled(supply, farm, rates, stocks, year, standing[..at])
     }
 
     invariant every product: Product {
-      supplies.has(product) or has_no_trees(product, farm, season.standing[..at])
+      supplies.has(product) or has_no_trees(product, farm, standing[..at])
     }
 
     if lot.trees == 0 { continue }
     product = outlook.product_of(farm, lot) else continue
     edit supply = supplies.get_or_insert_by(product, () => empty(farm, product))
-    prove counts_grades(supply, farm, season.standing[..at])
+    prove counts_grades(supply, farm, standing[..at])
     supply.by_grade[lot.grade] += lot.trees
-    prove counts_grades(supply, farm, season.standing[..at + 1])
-    if season.year == stocks[lot.block].surveyed { continue }
+    prove counts_grades(supply, farm, standing[..at + 1])
+    if year == stocks[lot.block].surveyed { continue }
     match rates[lot.block].growth_source {
       :own(_) => {}
       :species(_) | :farm(_) => supply.on_borrowed_growth += lot.trees
