@@ -1,7 +1,7 @@
 // Projects the farm's stock through the coming seasons, selling to the standing orders in each.
 
 import ./farm { Farm }
-import ./grading
+import ./grading { Grade }
 import ./lots { Carry, Lot, is_left_of, is_part_of, total }
 import ./orders { Order }
 import ./rates { Rates }
@@ -205,7 +205,7 @@ fn sell(
   claim sells_only_what_suits(farm, result)
   claim is_short_only_when_sold_out(farm, result.fills, result.unsold)
 
-  var unsold = copy standing, fills = List<Fill>()
+  var unsold = copy standing, fills = List<Fill>(), starts = Starts()
   spec var stages: List<List<Lot>> = [unsold]
   for order in orders {
     // The stages lead from the standing trees to those unsold so far, one fill at a time.
@@ -214,7 +214,7 @@ fn sell(
       and stages[fills.size] == unsold
 
     if not order.is_due(year) { continue }
-    fills.push(fill_order(proof_only(farm), on_offer, edit unsold, order))
+    fills.push(fill_order(proof_only(farm), on_offer, edit starts, edit unsold, order))
     spec stages = stages + [unsold]
   }
 
@@ -224,6 +224,7 @@ fn sell(
 fn fill_order(
   farm: ProofOnly<Farm>,
   on_offer: Offers,
+  edit starts: Starts,
   edit unsold: List<Lot>,
   order: Order,
 ) -> Fill {
@@ -238,11 +239,18 @@ fn fill_order(
 
   claim are_offers_of(farm, unsold, on_offer)
 
-  positions = on_offer.get(Product { species: order.species, size: order.size })
-    else return Fill { order, trees: 0 }
-  too_poor = positions.partition_point(at => unsold[at].grade > order.grade)
-  Fill { order, trees: lots.cut(edit unsold, positions[too_poor..], order.trees) }
+  product = Product { species: order.species, size: order.size }
+  positions = on_offer.get(product) else return Fill { order, trees: 0 }
+  var start = starts.get((product, order.grade))
+    else positions.partition_point(at => unsold[at].grade > order.grade)
+  while start < positions.size and unsold[positions[start]].trees == 0 { start += 1 }
+  starts[(product, order.grade)] = start
+  Fill { order, trees: lots.cut(edit unsold, positions[start..], order.trees) }
 }
+
+// For each product and grade ordered so far, how many of the lots on offer are known to be too poor
+// or sold out. Without it, every order would pass over all the lots that earlier ones emptied.
+type Starts = Map<(Product, Grade), Size>
 
 type Offers = Map<Product, List<Size>>
 
