@@ -20,7 +20,7 @@ the rates that it used. Here is part of it:
     Valley Garden Center  Fraser fir  7-8 ft  No. 1      350    252
 
 Unsold trees aren't necessarily spare, since later seasons count on them. Before you commit to a
-buyer, add the order to orders.csv and run it again.
+buyer, ask with `--requests`, as under "Answering buyers" below.
 
 | Option | Meaning |
 |-|-|
@@ -28,9 +28,55 @@ buyer, add the order to orders.csv and run it again.
 | `--seasons N` | How many seasons to project. The default is 5. |
 | `--min-trees N` | The fewest trees measured again that a rate is learned from. The default is 10. |
 | `--assume-growth HEIGHT`, `--assume-loss PERCENT` | Yearly rates to use if the whole farm has too few such trees, as in your first year of sampling. |
+| `--requests FILE` | What buyers are asking for. The answer follows the report. |
+| `--margin PERCENT` | With `--requests`, promise only what would also pass if every order and promise were this much larger. It's a whole number up to 100, and the default is 0. |
 
 It exits with 0 after a report, even one with shortages, 1 if the records are mistaken or too thin,
 2 for a bad option or an unreadable file, and 3 if the report couldn't be written.
+
+## Answering buyers
+List the requests in a file, with the buyer who matters most at the top. It has the columns of
+orders.csv, and `least`, the fewest trees that the buyer would take in a season, which may be blank.
+`first` and `last` have to be among the outlook's seasons, and a blank means that end of it.
+
+    tmp/main example --from 2027 --requests example/requests.csv --margin 20
+
+The report is the same as before, and the answer follows it:
+
+    REQUESTS: 733 promised of 2,180 asked, with a margin of 20%
+    Orders after 2031 aren't protected.
+    Buyer              Species      Size    Grade    Season  Asked  Promised  Limited by
+    Hardware Mart      Fraser fir   7-8 ft  No. 1      2027    150         -  margin
+    Hardware Mart      Fraser fir   7-8 ft  No. 1      2028    150       150  -
+    St. Anne's Church  White pine   6-7 ft  No. 2      2027    300       300  -
+    St. Anne's Church  White pine   6-7 ft  No. 2      2028    300       203  margin
+    Town Square        Blue spruce  7-8 ft  Premium    2028     40        40  -                             40 on borrowed growth
+    Town Square        Blue spruce  7-8 ft  Premium    2029     40        40  -                             40 on borrowed growth
+    Big Box            Fraser fir   6-7 ft  No. 2      2027  1,000         -  only 116 to spare
+    Rotary Club        Fraser fir   6-7 ft  No. 2      2029    200         -  Valley Garden Center in 2030
+
+Each promise is the most trees that can be filled in full while no order or earlier promise gets
+fewer, in any season of the outlook. To protect later orders too, raise `--seasons`.
+
+| Limited by | Meaning |
+|-|-|
+| `-` | All that was asked is promised. |
+| `only 116 to spare` | That's fewer than the buyer's `least`, so they're left for later requests. |
+| `too few trees` | One more tree couldn't be filled. |
+| A buyer and a season | One more tree would leave that order or promise with fewer. |
+| `margin` | One more tree would pass, but not with the margin. |
+
+Asking changes none of your files. To record the promises, add a line for each to the end of
+orders.csv, in the order shown, with its season as both `first` and `last`:
+
+    Hardware Mart,Fraser fir,7-8 ft,No. 1,150,2028,2028
+    St. Anne's Church,White pine,6-7 ft,No. 2,300,2027,2027
+    St. Anne's Church,White pine,6-7 ft,No. 2,203,2028,2028
+    Town Square,Blue spruce,7-8 ft,Premium,40,2028,2028
+    Town Square,Blue spruce,7-8 ft,Premium,40,2029,2029
+
+If a buyer takes fewer, write the smaller number. Then take those requests out of their file, or the
+next run will answer them again, on top of what you've recorded.
 
 ## The farm's folder
 Copy example/ to start. Every column below has to be there. Others are ignored, but no two may have
