@@ -56,7 +56,8 @@ pub type Forecast {
   pub readonly prospects: List<Prospect>,  // For each season.
 }
   claim every ahead, prospect in @prospects {
-    comes_next_uncut(prospect.uncut, @prospects[..ahead], @stock, @rates)
+    prospect.uncut.size == @stock.size
+      and comes_next_uncut(prospect.uncut, @prospects[..ahead], @stock, @rates)
       and are_offers_of(@farm, prospect.uncut, prospect.on_offer)
   }
 
@@ -115,7 +116,9 @@ pub fn Forecast.project(self, orders: [Order]) -> List<Season> {
   for ahead, prospect in @prospects {
     invariant comes_next(standing, seasons, @stock, @rates)
     invariant every season in seasons { is_part_of(standing, season.unsold) }
+    invariant if ahead < @prospects.size { are_alike(standing, @prospects[ahead].uncut) }
 
+    proof offers_ignore_counts(@farm, standing, prospect.uncut, prospect.on_offer)
     season = sell(@farm, prospect.on_offer, orders, @farm.blocks.season + ahead, standing)
     standing = copy season.unsold
     lots.pass_year_with(edit standing, @rates, prospect.carries)
@@ -228,7 +231,7 @@ fn fill_order(
   edit unsold: List<Lot>,
   order: Order,
 ) -> Fill {
-  proved require are_offers_of(farm, unsold, on_offer)
+  proved require are_offers_of(farm, unsold, on_offer) and are_starts_of(unsold, on_offer, starts)
   claim result.order == order and result.trees <= order.trees
   claim is_cut_for(farm, result, old unsold, unsold)
   claim if result.trees < order.trees {
@@ -237,7 +240,7 @@ fn fill_order(
     }
   }
 
-  claim are_offers_of(farm, unsold, on_offer)
+  claim are_offers_of(farm, unsold, on_offer) and are_starts_of(unsold, on_offer, starts)
 
   product = Product { species: order.species, size: order.size }
   positions = on_offer.get(product) else return Fill { order, trees: 0 }
@@ -252,6 +255,21 @@ fn fill_order(
 // or sold out. Without it, every order would pass over all the lots that earlier ones emptied.
 type Starts = Map<(Product, Grade), Size>
 
+spec fn are_starts_of(stand: [Lot], on_offer: Offers, starts: Starts) -> Bool {
+  every key, start in starts { is_start(stand, listed_for(on_offer, key.0), key.1, start) }
+}
+
+spec fn is_start(stand: [Lot], positions: [Size], grade: Int, start: Int) -> Bool {
+  start <= positions.size and every turn, at in positions {
+    at < stand.size
+      and if turn < start {
+        stand[at].grade > grade or stand[at].trees == 0
+      } else {
+        stand[at].grade <= grade
+      }
+  }
+}
+
 type Offers = Map<Product, List<Size>>
 
 // Each product lists all of its lots and no others, with the worst grades first.
@@ -260,6 +278,15 @@ spec fn are_offers_of(farm: Farm, stand: [Lot], on_offer: Offers) -> Bool {
     lists_product(farm, stand, product, listed_for(on_offer, product))
       and is_worst_first(stand, listed_for(on_offer, product))
   }
+}
+
+spec fn are_alike(stand: [Lot], other: [Lot]) -> Bool {
+  stand.size == other.size and every at, lot in stand { lots.is_alike(lot, other[at]) }
+}
+
+proof fn offers_ignore_counts(farm: Farm, stand: [Lot], other: [Lot], on_offer: Offers) {
+  require stand.size <= 1 << 48, are_alike(stand, other), are_offers_of(farm, other, on_offer)
+  claim are_offers_of(farm, stand, on_offer)
 }
 
 spec fn listed_for(on_offer: Offers, product: Product) -> [Size] { on_offer.get(product) else [] }
