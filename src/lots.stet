@@ -86,6 +86,15 @@ pub fn cut(edit lots: List<Lot>, positions: [Size], wanted: Size) -> Size {
     every at in positions { at < lots.size and lots[at].trees == 0 }
   }
 
+  // It cuts from a lot only once those listed before it are empty.
+  claim every turn, at in positions {
+    if at < lots.size and lots[at].trees > 0 {
+      every other, lot in lots {
+        lot.trees == (old lots)[other].trees or positions[..turn + 1].has(other)
+      }
+    }
+  }
+
   var left = wanted
   for at in positions {
     if left == 0 { break }
@@ -112,6 +121,23 @@ pub spec fn is_a_year_on(after: [Lot], before: [Lot], by_block: [Rates]) -> Bool
 // The fraction of a tree that's added to a lot's losses before they're rounded down.
 pub type Carry = Int where 0 <= it < parts_per_tree
 
+pub spec fn is_rounded_with(
+  after: [Lot],
+  before: [Lot],
+  by_block: [Rates],
+  carries: [Carry],
+) -> Bool {
+  after.size == before.size and every at, lot in before {
+    by_block.get(lot.block) is some(rates)
+      and carries.get(at) is some(carry)
+      and after[at].trees == survivors(lot.trees, rates.loss.units, carry)
+  }
+}
+
+pub spec fn survivors(trees: Int, loss: Int, carry: Int) -> Int {
+  trees - (carry + trees * loss) / (100 * 100)
+}
+
 // Returns the carries that round each block's losses to the nearest tree, and spread them over its
 // lots as in `scaled`. A block's lots have to be next to each other.
 pub fn carries_of(lots: [Lot], by_block: [Rates]) -> List<Carry> {
@@ -135,6 +161,7 @@ pub fn pass_year(edit lots: List<Lot>, by_block: [Rates]) {
 // The same, with the carries given, so that no lot's losses depend on another's trees.
 pub fn pass_year_with(edit lots: List<Lot>, by_block: [Rates], carries: [Carry]) {
   claim is_a_year_on(lots, old lots, by_block)
+  claim is_rounded_with(lots, old lots, by_block, carries)
 
   for at, edit lot in lots {
     rates = by_block[lot.block]

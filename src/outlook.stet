@@ -106,9 +106,20 @@ pub fn Forecast.project(self, orders: [Order]) -> List<Season> {
   // Trees projected as sold in one season never appear in a later one.
   claim only_unsold_trees_return(result)
 
+  // A lot's losses depend on its own unsold trees, and on nothing else that the orders can change.
+  claim every ahead in 1..result.size {
+    lots.is_rounded_with(
+      result[ahead].standing,
+      result[ahead - 1].unsold,
+      @rates,
+      @prospects[ahead - 1].carries,
+    )
+  }
+
   claim every season in result {
     has_every_due_order(orders, season)
       and sells_only_what_suits(@farm, season)
+      and sells_in_turn(@farm, season)
       and is_short_only_when_sold_out(@farm, season.fills, season.unsold)
   }
 
@@ -116,6 +127,15 @@ pub fn Forecast.project(self, orders: [Order]) -> List<Season> {
   for ahead, prospect in @prospects {
     invariant comes_next(standing, seasons, @stock, @rates)
     invariant every season in seasons { is_part_of(standing, season.unsold) }
+    invariant if ahead > 0 {
+      lots.is_rounded_with(
+        standing,
+        seasons[ahead - 1].unsold,
+        @rates,
+        @prospects[ahead - 1].carries,
+      )
+    }
+
     invariant if ahead < @prospects.size { are_alike(standing, @prospects[ahead].uncut) }
 
     proof offers_ignore_counts(@farm, standing, prospect.uncut, prospect.on_offer)
@@ -171,6 +191,30 @@ spec fn is_cut_for(farm: Farm, fill: Fill, before: [Lot], after: [Lot]) -> Bool 
     and every at, lot in before { after[at].trees == lot.trees or suits(farm, lot, fill.order) }
 }
 
+spec fn sells_in_turn(farm: Farm, season: Season) -> Bool {
+  season.stages.size == season.fills.size + 1 and every at, fill in season.fills {
+    is_cut_in_turn(farm, fill, season.stages[at], season.stages[at + 1])
+  }
+}
+
+// An order leaves a suitable tree only if it's full, and took none that should be sold after it.
+spec fn is_cut_in_turn(farm: Farm, fill: Fill, before: [Lot], after: [Lot]) -> Bool {
+  after.size == before.size and every at, lot in after {
+    if lot.trees > 0 and suits(farm, lot, fill.order) {
+      fill.trees == fill.order.trees and every other in 0..after.size {
+        if sells_before(after, at, other) { after[other].trees == before[other].trees }
+      }
+    }
+  }
+}
+
+// The worst grade is sold first, then the tallest, and then the first listed.
+spec fn sells_before(stand: [Lot], at: Int, other: Int) -> Bool {
+  if stand[at].grade != stand[other].grade { return stand[at].grade > stand[other].grade }
+  if stand[at].height != stand[other].height { return stand[at].height > stand[other].height }
+  at < other
+}
+
 // No order is called short while a tree that would fill it is left standing.
 spec fn is_short_only_when_sold_out(farm: Farm, fills: [Fill], unsold: [Lot]) -> Bool {
   every fill in fills {
@@ -206,6 +250,7 @@ fn sell(
   claim result.year == year and result.standing == standing and is_balanced(result)
   claim has_every_due_order(orders, result)
   claim sells_only_what_suits(farm, result)
+  claim sells_in_turn(farm, result)
   claim is_short_only_when_sold_out(farm, result.fills, result.unsold)
 
   var unsold = copy standing, fills = List<Fill>(), starts = Starts()
@@ -234,6 +279,7 @@ fn fill_order(
   proved require are_offers_of(farm, unsold, on_offer) and are_starts_of(unsold, on_offer, starts)
   claim result.order == order and result.trees <= order.trees
   claim is_cut_for(farm, result, old unsold, unsold)
+  claim is_cut_in_turn(farm, result, old unsold, unsold)
   claim if result.trees < order.trees {
     every lot in unsold {
       if suits(farm, lot, order) { lot.trees == 0 }
@@ -300,7 +346,7 @@ spec fn lists_product(farm: Farm, stand: [Lot], product: Product, positions: [Si
 spec fn is_worst_first(stand: [Lot], positions: [Size]) -> Bool {
   every later in 0..positions.size {
     every earlier in 0..later {
-      stand[positions[earlier]].grade >= stand[positions[later]].grade
+      not sells_before(stand, positions[later], positions[earlier])
     }
   }
 }
@@ -348,5 +394,5 @@ fn sort_for_sale(edit positions: List<Size>, standing: [Lot]) {
   claim is_permutation(positions, old positions)
   claim is_worst_first(standing, positions)
 
-  positions.sort_by(at => (-standing[at].grade, -standing[at].height.units))
+  positions.sort_by(at => (-standing[at].grade, -standing[at].height.units, at))
 }
