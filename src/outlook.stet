@@ -1,5 +1,7 @@
 // Projects the farm's stock through the coming seasons, selling to the standing orders in each.
 
+part fewer
+
 import ./farm { Farm }
 import ./grading { Grade }
 import ./lots { Carry, Lot, is_left_of, is_part_of, total }
@@ -94,7 +96,7 @@ spec fn comes_next_uncut(uncut: [Lot], earlier: [Prospect], stock: [Lot], rates:
 }
 
 pub fn Forecast.project(self, orders: [Order]) -> List<Season> {
-  claim result.size == @prospects.size
+  claim result.size == @prospects.size and is_outlook_of(self, orders, result)
   claim every season in result { is_balanced(season) and is_part_of(season.standing, @stock) }
 
   // It starts from the whole stock, and all that happens between seasons is growth and losses.
