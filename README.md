@@ -127,10 +127,18 @@ Proved, for any run that finishes:
   took, and the grades that an unmeasured block borrows, are only tested.
 - **Sold trees.** Every tree that's projected as sold leaves the stock. The next season starts with
   just the unsold ones, grown at their block's rate, less its losses to within one tree in a group.
+  A group's losses depend on how many of its own trees are unsold, and on no other sale. That a block
+  which sells nothing has its losses rounded to the nearest tree is only tested.
 - **Orders.** Each order that's due gets only trees of its species and size, at its grade or better,
-  and no more than it asked for. It's short only if no such tree is left unsold. Which seasons an
-  order is due in, and which of the suitable trees it gets, are only tested, the latter against a
-  model that sells one tree at a time.
+  and no more than it asked for. It gets the worst such grade first, and then the tallest trees.
+  It's short only if no such tree is left unsold. Which seasons an order is due in is only tested.
+- **Promises.** If the promises are added after the standing orders, in the order that they were
+  made, each is filled in full and no standing order gets fewer trees in any season of the outlook,
+  even if buyers take fewer. A promise is none, or from `least` up to what was asked. It passes the
+  test with and without the margin, and unless it's all that was asked or `least` refused it, one
+  more tree wouldn't. That each request is answered in each of its seasons, that this test is given
+  your margin and just the earlier promises, and what "Limited by" says are only tested, against a
+  model that tries every count. A promise's growth labels are only tested too.
 - **Rates.** A growth rate is marked as a block's own just when enough of its trees were measured
   again, and it's then what those trees gained in a year. Any rate is the first of the block's,
   the species' and the farm's to have enough trees, or else an assumed one, and is marked as such.
@@ -145,6 +153,7 @@ Also only tested: reading the files, matching lines to blocks and trees, and poi
 by file and line; refusing the four kinds of misleading record and no others, against a model;
 handing each step's results to the next; and laying out the report, which includes putting each
 figure in its column, listing the short seasons and orders, warning of skipped orders and saying
-that no sampled tree is left. Overflow and indexes are checked at run time.
+that no sampled tree is left; and that asking changes nothing above the answer. Overflow and indexes
+are checked at run time, and package.stet lets the program read files but never write one.
 
 The figures are estimates with no margin of error, and are only as good as the rows that you sample.

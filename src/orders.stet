@@ -74,7 +74,7 @@ fn order_of(row: OrderRow, blocks: Blocks, grades: Grades, sizes: Sizes) -> Orde
 pub data Request {
   order: Order,
   least: Count,  // The fewest trees that the buyer would take in a season.
-}
+} where least <= order.trees
 
 data RequestRow {
   buyer: Name,

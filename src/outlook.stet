@@ -1,6 +1,6 @@
 // Projects the farm's stock through the coming seasons, selling to the standing orders in each.
 
-part fewer
+part proofs/outlook
 
 import ./farm { Farm }
 import ./grading { Grade }

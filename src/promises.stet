@@ -1,8 +1,10 @@
 // Works out how many trees each request can be promised, without leaving anyone else with fewer.
 
+part proofs/promises
+
 import ./lots { Lot }
 import ./orders { Order, Request }
-import ./outlook { Forecast, Season }
+import ./outlook { Fill, Forecast, Season, are_at_most, is_outlook_of }
 
 pub type Margin = Int where 0 <= it <= 100  // In percent.
 
@@ -18,16 +20,72 @@ pub data Promise {
 }
 
 pub fn answer(forecast: Forecast, requests: [Request], margin: Margin) -> List<Promise> {
+  // Once they're recorded, each promise is filled in full and no standing order gets fewer trees,
+  // even if buyers take fewer than they were promised.
+  claim is_safe(forecast, orders_of(result))
+
   var promises = List<Promise>()
+  proof nothing_is_safe(forecast)
   for request in requests {
+    invariant is_safe(forecast, orders_of(promises))
+
     for ahead in 0..forecast.prospects.size {
+      invariant is_safe(forecast, orders_of(promises))
+
       season = forecast.farm.blocks.season + ahead
       if not request.order.is_due(season) { continue }
-      promises.push(decide(forecast, recorded(forecast, promises), request, season, margin))
+      booked = recorded(forecast, promises)
+      exact = Trial(forecast, booked, 0)
+      promise = decide(exact, Trial(forecast, booked, margin), request, season)
+      prove exact.booked == forecast.farm.orders + orders_of(promises)
+      proof if promise.order.trees > 0 {
+        one_more_is_safe(forecast, orders_of(promises), promise.order)
+      }
+
+      promises.push(promise)
     }
   }
 
   promises
+}
+
+spec fn orders_of(promises: [Promise]) -> [Order] {
+  promises.map(promise => promise.order).filter(order => order.trees > 0)
+}
+
+spec fn is_safe(forecast: Forecast, promised: [Order]) -> Bool {
+  every taken: List<Order> {
+    if are_at_most(taken, promised) { hurts_nobody(forecast, taken) }
+  }
+}
+
+// `Forecast.project` claims `is_outlook_of`, so this covers what it gives for both lists of orders.
+spec fn hurts_nobody(forecast: Forecast, added: [Order]) -> Bool {
+  every before: List<Season> {
+    every after: List<Season> {
+      if is_outlook_of(forecast, forecast.farm.orders, before)
+          and is_outlook_of(forecast, forecast.farm.orders + added, after) {
+        is_harmless(before, after)
+      }
+    }
+  }
+}
+
+// `after` has the same orders and then some more. The first get no fewer trees in any season, and
+// the rest are filled in full.
+spec fn is_harmless(before: [Season], after: [Season]) -> Bool {
+  after.size == before.size
+    and every ahead, season in before { keeps(season.fills, after[ahead].fills) }
+}
+
+spec fn keeps(before: [Fill], after: [Fill]) -> Bool {
+  after.size >= before.size and every at, fill in after {
+    if at < before.size {
+      fill.order == before[at].order and fill.trees >= before[at].trees
+    } else {
+      fill.trees == fill.order.trees
+    }
+  }
 }
 
 // Returns the trees that each promise gets once all of them are made. That can differ from what it
@@ -45,22 +103,28 @@ fn recorded(forecast: Forecast, promises: [Promise]) -> List<Order> {
   forecast.farm.orders + promises.map(promise => promise.order).filter(order => order.trees > 0)
 }
 
-// `booked` has the standing orders, and then the earlier promises.
-fn decide(
-  forecast: Forecast,
-  booked: [Order],
-  request: Request,
-  season: Int,
-  margin: Margin,
-) -> Promise {
-  wanted = Order { ..request.order, first: season, last: season }
-  exact = Trial(forecast, booked, 0)
-  padded = Trial(forecast, booked, margin)
-  spare = most_that_pass(wanted.trees, trees => {
-    order = wanted.for_trees(trees)
-    padded.objection(order) is none and (margin == 0 or exact.objection(order) is none)
-  })
+// Both trials have the standing orders and the earlier promises, and `padded` has the margin too.
+fn decide(exact: Trial, padded: Trial, request: Request, season: Int) -> Promise {
+  claim result.order
+    == Order { ..request.order, trees: result.order.trees, first: season, last: season }
+  claim result.order.trees == 0 or request.least <= result.order.trees <= request.order.trees
+  claim if result.order.trees > 0 { passes(exact, padded, result.order) }
+  claim if result.order.trees > 0 and exact.margin == 0 {
+    can_follow(exact.forecast, exact.booked, result.order)
+  }
 
+  // It's only refused one more tree if that wouldn't pass, or if the least is more than would.
+  claim if result.limit is some(:below_least(spare)) {
+    result.order.trees == 0
+      and spare < request.least
+      and not passes(exact, padded, result.order.for_trees(spare + 1))
+  } else {
+    result.order.trees == request.order.trees
+      or not passes(exact, padded, result.order.for_trees(result.order.trees + 1))
+  }
+
+  wanted = Order { ..request.order, first: season, last: season }
+  spare = most_that_pass(wanted.trees, trees => passes(exact, padded, wanted.for_trees(trees)))
   limit: Limit? = if spare == wanted.trees {
     none
   } else if 0 < spare < request.least {
@@ -69,18 +133,33 @@ fn decide(
     exact.objection(wanted.for_trees(spare + 1)) else :margin
   }
 
+  prove if limit is some(:below_least(passed)) { passed == spare and spare < request.least }
+  prove spare == 0 or passes(exact, padded, wanted.for_trees(spare))
+  prove if spare > 0 and exact.margin == 0 {
+    can_follow(exact.forecast, exact.booked, wanted.for_trees(spare))
+  }
+
   trees = if spare < request.least { 0 } else { spare }
   Promise { order: wanted.for_trees(trees), season, asked: wanted.trees, limit }
 }
 
+fn passes(exact: Trial, padded: Trial, order: Order) -> Bool {
+  claim if result and exact.margin == 0 { can_follow(exact.forecast, exact.booked, order) }
+
+  (padded.margin == 0 or padded.objection(order) is none) and exact.objection(order) is none
+}
+
 // A smaller promise never leaves a lot with fewer trees, so every count below one that passes does
 // too, and the search can halve its range.
-fn most_that_pass(asked: Size, passes: fn(Size) -> Bool) -> Size {
-  if passes(asked) { return asked }
+fn most_that_pass(asked: Size, is_passing: fn(Size) -> Bool) -> Size {
+  claim result <= asked and (result == 0 or is_passing(result))
+  claim result == asked or not is_passing(result + 1)
+
+  if is_passing(asked) { return asked }
   var passing = 0, failing = asked
   while failing - passing > 1 {
     middle = (passing + failing) / 2
-    if passes(middle) { passing = middle } else { failing = middle }
+    if is_passing(middle) { passing = middle } else { failing = middle }
   }
 
   passing
@@ -88,6 +167,7 @@ fn most_that_pass(asked: Size, passes: fn(Size) -> Bool) -> Size {
 
 // Tries one more order after those that are booked, with all of them larger by a margin.
 type Trial { forecast: read Forecast, margin: Margin, booked: List<Order>, before: List<Season> }
+  claim is_outlook_of(@forecast, @booked, @before)
 
 fn Trial.new(forecast: Forecast, booked: [Order], margin: Margin) -> Trial {
   larger = booked.map(order => enlarged(order, margin))
@@ -95,12 +175,30 @@ fn Trial.new(forecast: Forecast, booked: [Order], margin: Margin) -> Trial {
 }
 
 fn enlarged(order: Order, margin: Margin) -> Order {
+  claim 0 <= 100 * result.trees - order.trees * (100 + margin) < 100
+
   order.for_trees((order.trees * (100 + margin)).ceil_div(100))
 }
 
 // Returns none if the order would be filled in full, and nobody would get fewer trees.
 fn Trial.objection(self, order: Order) -> Limit? {
+  claim (result is none)
+    == is_harmless(@before, @forecast.project(@booked + [enlarged(order, @margin)]))
+
   after = @forecast.project(@booked + [enlarged(order, @margin)])
+  prove every ahead, season in @before {
+    outlook.starts_alike(season.fills, after[ahead].fills)
+  } by {
+    outlook.more_orders_come_last(
+      @forecast,
+      @booked,
+      [enlarged(order, @margin)],
+      @before,
+      after,
+      ahead,
+    )
+  }
+
   for ahead, season in @before {
     if after[ahead].fills[season.fills.size..].any(fill => fill.short() > 0) {
       return :too_few_trees

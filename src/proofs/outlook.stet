@@ -1,4 +1,5 @@
-// Proves that when buyers take fewer trees, no order falls any shorter.
+// Compares the outlooks of two lists of orders. Above all, it proves that when buyers take fewer
+// trees, no order falls any shorter.
 
 part of outlook
 
@@ -201,4 +202,26 @@ proof fn takings_add_up(a: [Lot], a_after: [Lot], b: [Lot], b_after: [Lot]) {
   if last >= 0 {
     takings_add_up(a[..last], a_after[..last], b[..last], b_after[..last])
   }
+}
+
+// The longer list begins with the same orders.
+pub spec fn starts_alike(fills: [Fill], longer: [Fill]) -> Bool {
+  fills.size <= longer.size and every at, fill in fills { longer[at].order == fill.order }
+}
+
+pub proof fn more_orders_come_last(
+  forecast: Forecast,
+  orders: [Order],
+  more: [Order],
+  before: [Season],
+  after: [Season],
+  ahead: Int,
+) {
+  require is_outlook_of(forecast, orders, before), is_outlook_of(forecast, orders + more, after)
+  require 0 <= ahead < before.size
+  claim starts_alike(before[ahead].fills, after[ahead].fills)
+
+  prove after[ahead].fills.map(fill => fill.order)
+    == before[ahead].fills.map(fill => fill.order)
+      + more.filter(order => order.is_due(before[ahead].year))
 }
