@@ -140,6 +140,7 @@ pub fn Forecast.project(self, orders: [Order]) -> List<Season> {
 
     invariant if ahead < @prospects.size { are_alike(standing, @prospects[ahead].uncut) }
 
+    // The offers were made for the uncut lots, and sales change no grade or height.
     proof offers_ignore_counts(@farm, standing, prospect.uncut, prospect.on_offer)
     season = sell(@farm, prospect.on_offer, orders, @farm.blocks.season + ahead, standing)
     standing = copy season.unsold

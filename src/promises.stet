@@ -27,8 +27,6 @@ pub fn answer(forecast: Forecast, requests: [Request], margin: Margin) -> List<P
   var promises = List<Promise>()
   proof nothing_is_safe(forecast)
   for request in requests {
-    invariant is_safe(forecast, orders_of(promises))
-
     for ahead in 0..forecast.prospects.size {
       invariant is_safe(forecast, orders_of(promises))
 
@@ -37,7 +35,6 @@ pub fn answer(forecast: Forecast, requests: [Request], margin: Margin) -> List<P
       booked = recorded(forecast, promises)
       exact = Trial(forecast, booked, 0)
       promise = decide(exact, Trial(forecast, booked, margin), request, season)
-      prove exact.booked == forecast.farm.orders + orders_of(promises)
       proof if promise.order.trees > 0 {
         one_more_is_safe(forecast, orders_of(promises), promise.order)
       }
@@ -131,12 +128,6 @@ fn decide(exact: Trial, padded: Trial, request: Request, season: Int) -> Promise
     :below_least(spare)
   } else {
     exact.objection(wanted.for_trees(spare + 1)) else :margin
-  }
-
-  prove if limit is some(:below_least(passed)) { passed == spare and spare < request.least }
-  prove spare == 0 or passes(exact, padded, wanted.for_trees(spare))
-  prove if spare > 0 and exact.margin == 0 {
-    can_follow(exact.forecast, exact.booked, wanted.for_trees(spare))
   }
 
   trees = if spare < request.least { 0 } else { spare }

@@ -73,9 +73,7 @@ pub proof fn fewer_never_hurt(
     )
   }
 
-  prove is_left_of(other.standing, season.standing)
   same_are_due(fewer, orders, season.year)
-  prove are_at_most(season.fills.map(fill => fill.order), other.fills.map(fill => fill.order))
   in_each_fill(forecast.farm, season, other, season.fills.size)
 }
 
@@ -94,20 +92,6 @@ proof fn more_survive(
   require lots.is_rounded_with(after, before, rates, carries),
     lots.is_rounded_with(other_after, other_before, rates, carries)
   claim is_left_of(other_after, after)
-
-  prove every at in 0..after.size { other_after[at].trees <= after[at].trees } by {
-    survivors_rise(
-      other_before[at].trees,
-      before[at].trees,
-      rates[before[at].block].loss.units,
-      carries[at],
-    )
-  }
-}
-
-proof fn survivors_rise(trees: Int, more: Int, loss: Int, carry: Int) {
-  require 0 <= trees <= more, 0 <= loss <= 100 * 100, carry >= 0
-  claim lots.survivors(trees, loss, carry) <= lots.survivors(more, loss, carry)
 }
 
 proof fn same_are_due(fewer: [Order], orders: [Order], year: Int) {
@@ -169,9 +153,8 @@ proof fn in_one_fill(
   // If the larger order left more of some lot, it took no more from any, and yet it would be full.
   prove every at in 0..after.size { other_after[at].trees <= after[at].trees } by {
     if other_after[at].trees > after[at].trees {
-      prove suits(farm, after[at], fill.order) and suits(farm, other_after[at], other.order)
       prove takes_no_more(other_before, other_after, before, after)
-      takings_add_up(other_before, other_after, before, after)
+      takings_add_up(other_before, other_after, before, after)  // So it took fewer in all.
     }
   }
 

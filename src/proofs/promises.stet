@@ -44,7 +44,6 @@ proof fn one_more_is_safe(forecast: Forecast, promised: [Order], order: Order) {
       }
     }
   } by {
-    prove standing + promised + [order] == standing + (promised + [order])
     safe_if_harmless(forecast, promised + [order], full)
   }
 }
@@ -87,9 +86,7 @@ proof fn fewer_are_harmless(
   claim is_harmless(before, after)
 
   standing = forecast.farm.orders
-  prove are_at_most(standing + taken, standing + promised)
   prove every ahead, season in before { keeps(season.fills, after[ahead].fills) } by {
     outlook.fewer_never_hurt(forecast, standing + taken, standing + promised, after, full, ahead)
-    outlook.more_orders_come_last(forecast, standing, taken, before, after, ahead)
   }
 }
