@@ -66,8 +66,8 @@ Stock:
 - A block whose sampled trees are all dead or cut has no stock, and its "Based on" says so.
 - Trees are whole. If a block sells nothing, its yearly losses are rounded to the nearest tree, and
   fall evenly. Each group of one height and grade keeps the fraction of a tree that this rounding
-  hands it, whatever is sold. So a group's losses stay within one tree of its share, but those of a
-  block that sells can be further from the block's.
+  hands it, whatever is sold. So a group's losses stay within one tree of its share, but the total
+  for a block that sells can be more than one tree off.
 
 Rates:
 - Growth is the height that the same trees gained, over the years between. It's the same for every

@@ -151,9 +151,9 @@ Proved, for any run that finishes:
 
 Also only tested: reading the files, matching lines to blocks and trees, and pointing out mistakes
 by file and line; refusing the four kinds of misleading record and no others, against a model;
-handing each step's results to the next; and laying out the report, which includes putting each
-figure in its column, listing the short seasons and orders, warning of skipped orders and saying
-that no sampled tree is left; and that asking changes nothing above the answer. Overflow and indexes
-are checked at run time, and package.stet lets the program read files but never write one.
+handing each step's results to the next; that asking changes nothing above the answer; and laying out
+the report, which includes putting each figure in its column, listing the short seasons and orders,
+warning of skipped orders and saying that no sampled tree is left. Overflow and indexes are checked
+at run time, and package.stet lets the program read files but never write one.
 
 The figures are estimates with no margin of error, and are only as good as the rows that you sample.

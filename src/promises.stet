@@ -135,6 +135,8 @@ fn decide(exact: Trial, padded: Trial, request: Request, season: Int) -> Promise
 }
 
 fn passes(exact: Trial, padded: Trial, order: Order) -> Bool {
+  claim result
+    == (exact.objection(order) is none and if padded.margin > 0 { padded.objection(order) is none })
   claim if result and exact.margin == 0 { can_follow(exact.forecast, exact.booked, order) }
 
   (padded.margin == 0 or padded.objection(order) is none) and exact.objection(order) is none
@@ -161,14 +163,24 @@ type Trial { forecast: read Forecast, margin: Margin, booked: List<Order>, befor
   claim is_outlook_of(@forecast, @booked, @before)
 
 fn Trial.new(forecast: Forecast, booked: [Order], margin: Margin) -> Trial {
+  claim identical(result.forecast, forecast) and result.margin == margin
+  claim result.booked.size == booked.size
+    and every at, order in booked { is_enlarged(result.booked[at], order, margin) }
+
   larger = booked.map(order => enlarged(order, margin))
   Trial { forecast, margin, before: forecast.project(larger), booked: larger }
 }
 
 fn enlarged(order: Order, margin: Margin) -> Order {
-  claim 0 <= 100 * result.trees - order.trees * (100 + margin) < 100
+  claim is_enlarged(result, order, margin)
 
   order.for_trees((order.trees * (100 + margin)).ceil_div(100))
+}
+
+// It's the same order, larger by the margin and rounded up.
+spec fn is_enlarged(larger: Order, order: Order, margin: Int) -> Bool {
+  larger == Order { ..order, trees: larger.trees }
+    and 0 <= 100 * larger.trees - order.trees * (100 + margin) < 100
 }
 
 // Returns none if the order would be filled in full, and nobody would get fewer trees.
