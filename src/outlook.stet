@@ -127,6 +127,7 @@ pub fn Forecast.project(self, orders: [Order]) -> List<Season> {
 
   var seasons = List<Season>(), standing = copy @stock
   for ahead, prospect in @prospects {
+    // `standing` is what the seasons so far have left, a year on.
     invariant comes_next(standing, seasons, @stock, @rates)
     invariant every season in seasons { is_part_of(standing, season.unsold) }
     invariant if ahead > 0 {

@@ -189,6 +189,8 @@ fn Trial.objection(self, order: Order) -> Limit? {
     == is_harmless(@before, @forecast.project(@booked + [enlarged(order, @margin)]))
 
   after = @forecast.project(@booked + [enlarged(order, @margin)])
+
+  // The new order comes last, so each of the others has the same position before and after.
   prove every ahead, season in @before {
     outlook.starts_alike(season.fills, after[ahead].fills)
   } by {

@@ -153,6 +153,7 @@ proof fn in_one_fill(
   // If the larger order left more of some lot, it took no more from any, and yet it would be full.
   prove every at in 0..after.size { other_after[at].trees <= after[at].trees } by {
     if other_after[at].trees > after[at].trees {
+      // The smaller order emptied the lots before this one, and the larger cut none after it.
       prove takes_no_more(other_before, other_after, before, after)
       takings_add_up(other_before, other_after, before, after)  // So it took fewer in all.
     }
@@ -204,6 +205,7 @@ pub proof fn more_orders_come_last(
   require 0 <= ahead < before.size
   claim starts_alike(before[ahead].fills, after[ahead].fills)
 
+  // The season's orders are the same ones as before, and then those of the rest that are due.
   prove after[ahead].fills.map(fill => fill.order)
     == before[ahead].fills.map(fill => fill.order)
       + more.filter(order => order.is_due(before[ahead].year))
