@@ -1,10 +1,14 @@
 # Notes
 
 ## Open questions
-None.
+- `--round` was asked to show the nearest multiple, but that can be more trees than rule 1 allows:
+  a block of 980 with none cut or dead would show 1,000 standing with `--round 50`. Rule 1 is kept,
+  so just those figures go down to the multiple below, here 950. Is that what you want the bank and
+  the insurer to see? The table doesn't mark them.
 
 ## Rules that must always hold
-1. A block's estimate never exceeds the trees I planted, less those cut or known dead.
+1. A block's estimate never exceeds the trees I planted, less those cut or known dead. That goes
+   for its rounded figures too.
 2. A tree's worst defect sets its grade.
 3. Trees projected as sold in one season never appear in a later one.
 4. A growth rate that wasn't learned from the block's own trees is labeled.
@@ -21,6 +25,9 @@ None.
 11. No promise could be one tree larger and still pass the test under "Requests" below.
 12. Asking changes none of my files, and nothing in the report above the answer.
 13. A projected sale of trees of one height and grade never changes how many of another are lost.
+14. With `--round N`, a rounded figure is a multiple of N, and less than N away from the unrounded one.
+15. A block never shows more Saleable than Standing.
+16. Rounding the stock table changes no shortage, no promise, and nothing else outside that table.
 
 ## Other rules
 Records:
@@ -68,6 +75,11 @@ Stock:
   fall evenly. Each group of one height and grade keeps the fraction of a tree that this rounding
   hands it, whatever is sold. So a group's losses stay within one tree of its share, but the total
   for a block that sells can be more than one tree off.
+
+Round numbers:
+- `--round N` shows Standing and Saleable to the nearest multiple of N, with halves going up. If that
+  would be more than Planted less Cut and Known dead, it shows the multiple below, which may be a dash.
+- N is typed without a comma, like every other number, though the heading writes `1,000`.
 
 Rates:
 - Growth is the height that the same trees gained, over the years between. It's the same for every
