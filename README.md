@@ -28,11 +28,32 @@ buyer, ask with `--requests`, as under "Answering buyers" below.
 | `--seasons N` | How many seasons to project. The default is 5. |
 | `--min-trees N` | The fewest trees measured again that a rate is learned from. The default is 10. |
 | `--assume-growth HEIGHT`, `--assume-loss PERCENT` | Yearly rates to use if the whole farm has too few such trees, as in your first year of sampling. |
+| `--round N` | Show the stock table's Standing and Saleable in multiples of N, as under "Round numbers" below. It's a whole number from 1 to 1000, and the default is 1. |
 | `--requests FILE` | What buyers are asking for. The answer follows the report. |
 | `--margin PERCENT` | With `--requests`, promise only what would also pass if every order and promise were this much larger. It's a whole number up to 100, and the default is 0. |
 
 It exits with 0 after a report, even one with shortages, 1 if the records are mistaken or too thin,
 2 for a bad option or an unreadable file, and 3 if the report couldn't be written.
+
+## Round numbers
+The stock table comes from a few sampled rows, so its figures aren't counts. To hand it to a bank or
+an insurer, round them:
+
+    tmp/main example --from 2027 --round 100
+
+    ESTIMATED STOCK IN 2027, rounded to 100 trees
+    Block    Species      Planted  Cut  Known dead  Standing  Saleable  Height  Based on
+    Ridge    Fraser fir     2,400  500          65     1,400     1,200    6.73  15 trees in 2027
+    Barn     Fraser fir     2,000    -          91     1,800       800    5.82  21 trees in 2027
+    ...
+
+Standing and Saleable go to the nearest multiple, with halves going up, and zero is a dash. But a
+block never shows more trees than Planted less Cut and Known dead, so where the nearest multiple
+would be more, you get the one below. The example's Road has 1,456 standing, of 1,500 planted and
+44 known dead, so it shows 1,400.
+
+The other columns aren't rounded. The season tables and the answers to requests are still worked out
+from the unrounded stock, and shown to the tree.
 
 ## Answering buyers
 List the requests in a file, with the buyer who matters most at the top. It has the columns of

@@ -11,6 +11,7 @@ import ./outlook { Forecast }
 import ./promises { Margin }
 import ./rates { Loss, MinTrees, Policy, TooFewTrees }
 import ./report
+import ./rounding { Step }
 import ./sheet { Mistake }
 import ./stock { NothingMeasured }
 import ./units { Height, Year }
@@ -24,6 +25,7 @@ data Options {
   min_trees: MinTrees = 10,  // the fewest trees measured again to learn a rate from
   assume_growth: Height?,    // yearly growth, if the whole farm has too few such trees
   assume_loss: Loss?,        // yearly loss, if the whole farm has too few such trees
+  round: Step = 1,           // show the stock table's Standing and Saleable in multiples of N
   requests: cli.File?,       // what buyers are asking for, to answer after the report
   margin: Margin?,           // how much larger all orders and promises could be (default: 0)
 } where margin is none or requests is not none, "--margin needs --requests"
@@ -68,7 +70,7 @@ fn run(options: Options) -> Text {
   stocks = stock.estimate(records, learned)
   standing = stocks.flat_map(estimate => estimate.lots)
   forecast = Forecast(records, learned, standing, options.seasons)
-  usual = report.text(records, learned, stocks, forecast.project(records.orders))
+  usual = report.text(records, learned, stocks, forecast.project(records.orders), options.round)
   requests = asked else return usual
   margin = options.margin else 0
   made = promises.answer(forecast, requests, margin)

@@ -703,3 +703,146 @@ test "a promise is labeled with its trees on assumed growth" with scenarios {
         """)
   })
 }
+
+// Of 1,000 trees planted, 875 are standing and 375 are saleable.
+fn one_in_eight_dead(standing: Str) -> Rows {
+  Rows { samples: grown_to("A", "6.5 6.5 6.5 5.5 5.5 5.5 5.5 dead"), orders: standing }
+}
+
+test "the stock table is rounded, and the seasons aren't" with scenarios {
+  with_farm(one_in_eight_dead("Lot,Fir,6-7,No. 1,410,,"), () => {
+    expect run_command("farm --from 2027 --seasons 2 --min-trees 5 --round 50").stdout == """
+      Seasons that run short: 2027
+      Unsold trees grow on, and later seasons count on them.
+
+      SEASON 2027: 35 trees short
+      Species  Size  Premium  No. 1  No. 2  Saleable  Ordered  Short  Unsold
+      Fir      6-7       375      -      -       375      410     35       -
+
+      Short order  Species  Size  Grade  Ordered  Short
+      Lot          Fir      6-7   No. 1      410     35
+
+      SEASON 2028: every order is covered
+      Species  Size  Premium  No. 1  No. 2  Saleable  Ordered  Short  Unsold
+      Fir      6-7       437      -      -       437      410      -      27
+
+      ESTIMATED STOCK IN 2027, rounded to 50 trees
+      Block  Species  Planted  Cut  Known dead  Standing  Saleable  Height  Based on
+      A      Fir        1,000    -           1       900       400    5.93  7 trees in 2027
+
+      YEARLY GROWTH AND LOSSES
+      Block  Growth  Source          Loss  Source
+      A        1.00  own, 7 trees  12.50%  own, 8 trees
+
+      """
+  })
+}
+
+// Expects this stock table in the report.
+fn expect_rounded(rows: Rows, step: Int, stock_table: Str) {
+  with_farm(rows, () => {
+    stdout = run_command("farm --from 2027 --seasons 1 --min-trees 5 --round {step}").stdout
+    expect stdout.contains("\n\n{stock_table}\n\n")
+  })
+}
+
+test "the figures from the records stay exact" with scenarios {
+  rows = Rows {
+    plantings: "A,Fir,2020,2437,1\nB,Pine,2020,1263,1\nYoung,Fir,2026,1815,1",
+    harvests: "A,2026,318,0\nB,2023,0,47",
+    samples: one_in_eight_dead("").samples + grown_to("B", "7.5 7.5 7.5 7.5 6.5:rot dead"),
+  }
+
+  expect_rounded(rows, 100, """
+    ESTIMATED STOCK IN 2027, rounded to 100 trees
+    Block  Species  Planted  Cut  Known dead  Standing  Saleable  Height  Based on
+    A      Fir        2,437  318           1     1,800       800    5.93  7 trees in 2027
+    B      Pine       1,263    -          48     1,100       800    7.30  5 trees in 2027
+    Young  Fir        1,815    -           -     1,600         -    2.00  unmeasured, grades from Fir
+    """)
+}
+
+test "a figure that rounds to zero is a dash, and its block keeps its height" with scenarios {
+  rows = Rows {
+    plantings: "A,Fir,2020,130,1\nYard,Fir,2020,24,1",
+    samples: walk("A", 2026, "5.5 " + "3.5 ".repeat(7))
+      + walk("A", 2027, "6.5 " + "4.5 ".repeat(6) + "dead")
+      + grown_to("Yard", "7.5 ".repeat(5)),
+  }
+
+  expect_rounded(rows, 50, """
+    ESTIMATED STOCK IN 2027, rounded to 50 trees
+    Block  Species  Planted  Cut  Known dead  Standing  Saleable  Height  Based on
+    A      Fir          130    -           1       100         -    4.78  7 trees in 2027
+    Yard   Fir           24    -           -         -         -    7.50  5 trees in 2027
+    """)
+}
+
+test "the heading writes a thousand with a comma" with scenarios {
+  expect_rounded(Rows { ..one_in_eight_dead(""), plantings: "A,Fir,2020,20000,1" }, 1000, """
+    ESTIMATED STOCK IN 2027, rounded to 1,000 trees
+    Block  Species  Planted  Cut  Known dead  Standing  Saleable  Height  Based on
+    A      Fir       20,000    -           1    18,000     8,000    5.93  7 trees in 2027
+    """)
+}
+
+test "rounding shows no more trees than were planted, less the cut and the dead" with scenarios {
+  var samples = grown_to("Mixed", "6.5 6.5 6.5 5.5 5.5") + grown_to("Room", "6.5 ".repeat(49))
+  samples += walk("Room", 2027, "dead", row: 2)
+  for block in ["Whole", "Cut", "Dead", "Yard"] { samples += grown_to(block, "6.5 ".repeat(5)) }
+  rows = Rows {
+    plantings: """
+      Whole,Fir,2020,980,1
+      Cut,Fir,2020,1000,1
+      Dead,Fir,2020,1000,1
+      Mixed,Fir,2020,980,1
+      Room,Fir,2020,1001,1
+      Yard,Fir,2020,30,1
+      Cleared,Fir,2020,100,1
+      """,
+    harvests: "Cut,2025,1,\nDead,2025,,1\nCleared,2026,100,",
+    samples: samples + walk("Cleared", 2026, "6.5 dead"),
+  }
+
+  // Mixed's 588 saleable trees and Room's 981 have room to go up.
+  expect_rounded(rows, 50, """
+    ESTIMATED STOCK IN 2027, rounded to 50 trees
+    Block    Species  Planted  Cut  Known dead  Standing  Saleable  Height  Based on
+    Whole    Fir          980    -           -       950       950    6.50  5 trees in 2027
+    Cut      Fir        1,000    1           -       950       950    6.50  5 trees in 2027
+    Dead     Fir        1,000    -           1       950       950    6.50  5 trees in 2027
+    Mixed    Fir          980    -           -       950       600    6.10  5 trees in 2027
+    Room     Fir        1,001    -           1     1,000     1,000    6.50  49 trees in 2027
+    Yard     Fir           30    -           -         -         -    6.50  5 trees in 2027
+    Cleared  Fir          100  100           1         -         -       -  1 tree in 2026
+    """)
+}
+
+test "promises are made from the unrounded stock, and shown to the tree" with scenarios {
+  with_farm(one_in_eight_dead("Lot,Fir,7-8,No. 1,123,2028,2028"), () => {
+    write_file("asks.csv", "{requests_header}\nMart,Fir,6-7,No. 1,400,2027,2027,")
+    options = "--margin 20 --round 100 --requests asks.csv"
+    stdout = run_command("farm --from 2027 --seasons 2 --min-trees 5 {options}").stdout
+    expect stdout.contains("\nA      Fir        1,000    -           1       900       400    5.93")
+    expect stdout.ends_with("""
+      REQUESTS: 171 promised of 400 asked, with a margin of 20%
+      Buyer  Species  Size  Grade  Season  Asked  Promised  Limited by
+      Mart   Fir      6-7   No. 1    2027    400       171  margin
+
+      """)
+  })
+}
+
+test "--round is a whole number from 1 to 1,000, and 1 changes nothing" with scenarios {
+  with_farm(one_in_eight_dead("Lot,Fir,6-7,No. 1,410,,"), () => {
+    command = "farm --from 2027 --seasons 1 --min-trees 5"
+    for option in ["0", "1001", "-50", "2.5", "fifty", "1,000", ""] {
+      outcome = run_command("{command} --round {option}")
+      expect outcome.exit_code == 2 and outcome.stdout.is_empty()
+      expect outcome.stderr.contains("--round")
+    }
+
+    expect run_command("{command} --round 1") == run_command(command)
+    expect run_command("--help").stdout.contains("\n  --round N ")
+  })
+}

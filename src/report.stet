@@ -7,11 +7,12 @@ import ./orders { Order }
 import ./outlook { Forecast, Season }
 import ./promises { Limit, Margin, Promise }
 import ./rates { Rates, Source }
+import ./rounding { Step }
 import ./samples { Tree }
 import ./stock { Stock }
 import ./supply { Supply }
 
-pub fn text(farm: Farm, rates: [Rates], stocks: [Stock], seasons: [Season]) -> Text {
+pub fn text(farm: Farm, rates: [Rates], stocks: [Stock], seasons: [Season], step: Step) -> Text {
   var sections: List<Text> = [summary(farm, seasons)]
   for season in seasons {
     supplies = supply.of_season(farm, rates, stocks, season)
@@ -19,7 +20,7 @@ pub fn text(farm: Farm, rates: [Rates], stocks: [Stock], seasons: [Season]) -> T
     if season.short() > 0 { sections.push(short_orders(farm, season)) }
   }
 
-  sections.push(stock_section(farm, stocks))
+  sections.push(stock_section(farm, stocks, step))
   sections.push(rates_section(farm, rates))
   sections.join("\n")
 }
@@ -113,7 +114,7 @@ fn order_cells(farm: Farm, order: Order) -> List<Text> {
   ]
 }
 
-fn stock_section(farm: Farm, stocks: [Stock]) -> Text {
+fn stock_section(farm: Farm, stocks: [Stock], step: Step) -> Text {
   var rows: List<List<Text>> = [
     [
       "Block", "Species", "Planted", "Cut", "Known dead", "Standing", "Saleable", "Height",
@@ -123,21 +124,23 @@ fn stock_section(farm: Farm, stocks: [Stock]) -> Text {
   for at, block in farm.blocks.all {
     estimate = stocks[at]
     species = farm.blocks.species[block.species]
-    saleable = estimate.lots.filter(lot => outlook.product_of(farm, lot) is not none)
+    shown = rounding.of_block(farm, block, estimate, step)
     rows.push([
       block.name,
       species,
       number(block.planted),
       number(estimate.known_cut),
       number(estimate.known_dead),
-      number(lots.count(estimate.lots)),
-      number(lots.count(saleable)),
+      number(shown.standing),
+      number(shown.saleable),
       mean_height(estimate.lots),
       basis_label(estimate, farm.samples[at], species),
     ])
   }
 
-  "ESTIMATED STOCK IN {farm.blocks.season}\n" + columns(rows, names: 2, numbers: 6)
+  var heading = "ESTIMATED STOCK IN {farm.blocks.season}"
+  if step > 1 { heading += ", rounded to {step.with_commas()} trees" }
+  heading + "\n" + columns(rows, names: 2, numbers: 6)
 }
 
 fn mean_height(stand: [Lot]) -> Text {
