@@ -846,3 +846,59 @@ test "--round is a whole number from 1 to 1,000, and 1 changes nothing" with sce
     expect run_command("--help").stdout.contains("\n  --round N ")
   })
 }
+
+type Remainder = Int where 5 <= it <= 3000  // A planting has room for its five sampled trees.
+type FewTrees = Int where 0 <= it <= 900
+
+// Returns the cells of the first block's line in the stock table, and the report without that
+// table.
+fn cut_out_stock(stdout: Str) -> (List<Text>, Text) {
+  (before, some(rest)) = stdout.cut_text("ESTIMATED STOCK") else panic("there's a stock table")
+  (stock_table, some(after)) = rest.cut_text("\n\n") else panic("the rates follow it")
+  (stock_table.lines()[2].words().map(word => "{word}"), before + after)
+}
+
+fn trees_in(cell: Str) -> Int {
+  if cell == "-" { return 0 }
+  cell.replace(",", "").to_int() else panic("the cell is a count")
+}
+
+// Tries every multiple up to the ceiling. Of two that are as near, it takes the larger.
+fn nearest_allowed(trees: Int, step: Int, ceiling: Int) -> Int {
+  var best = 0
+  for multiple in 0..=ceiling by step {
+    if (multiple - trees).abs() <= (best - trees).abs() { best = multiple }
+  }
+
+  best
+}
+
+test "rounding changes just Standing and Saleable, as a model does" (
+  left: Remainder,
+  cut: FewTrees,
+  dead: FewTrees,
+  ordered: FewTrees,
+  has_sampled_death: Bool,
+  step: Step,
+) with scenarios {
+  rows = Rows {
+    plantings: "A,Fir,2020,{left + cut + dead},1",
+    harvests: "A,2027,{cut},{dead}",
+    samples: grown_to("A", "6.5 6.5:gap 7.5 5.5" + if has_sampled_death { " dead" } else { "" }),
+    orders: "Lot,Fir,7-8,No. 1,{ordered},,",
+  }
+
+  with_farm(rows, () => {
+    write_file("asks.csv", "{requests_header}\nMart,Fir,6-7,No. 1,999,,,")
+    command = "farm --from 2027 --seasons 2 --min-trees 4 --requests asks.csv"
+    (exact, usual) = cut_out_stock(run_command(command).stdout)
+    (rounded, rest) = cut_out_stock(run_command("{command} --round {step}").stdout)
+    expect rest == usual
+    expect rounded[..5] == exact[..5] and rounded[7..] == exact[7..]
+
+    ceiling = trees_in(exact[2]) - trees_in(exact[3]) - trees_in(exact[4])
+    for column in [5, 6] {
+      expect trees_in(rounded[column]) == nearest_allowed(trees_in(exact[column]), step, ceiling)
+    }
+  })
+}

@@ -13,6 +13,13 @@ grep -q '^Creek  *0.92  borrowed from Fraser fir, 36 trees ' out
 head -n "$(wc -l < out)" answered | cmp - out
 grep -qx 'REQUESTS: 733 promised of 2,180 asked, with a margin of 20%' answered
 
+# Rounding changes only the stock table. Road's 1,456 trees can't go up, since 44 of 1,500 are dead.
+"$PROGRAM" "$example" --from 2027 --requests "$example/requests.csv" --margin 20 --round 100 > rounded
+without_stock='/^ESTIMATED STOCK/,/^$/d'
+[ "$(sed "$without_stock" rounded)" = "$(sed "$without_stock" answered)" ]
+grep -q '^Barn  *Fraser fir  *2,000  *-  *91  *1,800  *800 ' rounded
+grep -q '^Road  *White pine  *1,500  *-  *44  *1,400  *1,000 ' rounded
+
 # Recording the promises leaves the same orders short, by the same number of trees.
 cp "$example"/*.csv .
 cat >> orders.csv <<'END'
