@@ -136,6 +136,11 @@ Proved, for any run that finishes:
 - **The ceiling.** A block's estimate never exceeds the trees planted less those that the harvest
   records or the samples show to be cut or dead. A sampled tree comes off as well as the recorded
   ones if the dates show that it isn't one of them. If those outnumber the planting, it's zero.
+- **Round numbers.** A block's rounded Standing and Saleable are multiples of N, and less than N away
+  from the unrounded ones. Each is the nearest, with halves going up, unless that's more than Planted
+  less Cut and Known dead. Neither is ever more than that (or than zero, if no trees are left), and
+  Saleable is never more than Standing. That rounding changes nothing else in the report or the
+  answer is only tested, as is handing it your N.
 - **Write-offs.** If a block has no cut trees and was measured in the first season, that year's
   write-off lowers its estimate no further than to Planted less Known dead. That Known dead counts no
   tree twice is only tested, as are other blocks' write-offs, and the rest of what sets an estimate

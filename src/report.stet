@@ -13,6 +13,8 @@ import ./stock { Stock }
 import ./supply { Supply }
 
 pub fn text(farm: Farm, rates: [Rates], stocks: [Stock], seasons: [Season], step: Step) -> Text {
+  proved require rounding.can_round(farm, stocks)
+
   var sections: List<Text> = [summary(farm, seasons)]
   for season in seasons {
     supplies = supply.of_season(farm, rates, stocks, season)
@@ -115,6 +117,8 @@ fn order_cells(farm: Farm, order: Order) -> List<Text> {
 }
 
 fn stock_section(farm: Farm, stocks: [Stock], step: Step) -> Text {
+  proved require rounding.can_round(farm, stocks)
+
   var rows: List<List<Text>> = [
     [
       "Block", "Species", "Planted", "Cut", "Known dead", "Standing", "Saleable", "Height",

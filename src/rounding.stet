@@ -1,9 +1,8 @@
-// Puts a block's stock in round numbers. They're only for show, and nothing is worked out from
-// them.
+// Puts a block's stock in round numbers for the stock table. Nothing is worked out from them.
 
 import ./blocks { Block }
 import ./farm { Farm }
-import ./lots
+import ./lots { Lot }
 import ./outlook
 import ./stock { Stock }
 
@@ -13,6 +12,15 @@ pub type Step = Int where 1 <= it <= 1000
 pub data Figures { standing: Int, saleable: Int }
 
 pub fn of_block(farm: Farm, block: Block, estimate: Stock, step: Step) -> Figures {
+  proved require lots.total(estimate.lots) <= trees_left(block, estimate)
+
+  spec left = trees_left(block, estimate)
+  claim is_rounded(result.standing, lots.total(estimate.lots), step, left)
+  claim is_rounded(result.saleable, saleable_trees(farm, estimate.lots), step, left)
+
+  // Nobody is shown trees that the records say are gone, or more to sell than are standing.
+  claim 0 <= result.saleable <= result.standing <= left
+
   // A cleared dead tree may also be recorded as cut, so the two can outnumber the planting.
   ceiling = max(block.planted - estimate.known_cut - estimate.known_dead, 0)
   saleable = estimate.lots.filter(lot => outlook.product_of(farm, lot) is not none)
@@ -22,9 +30,33 @@ pub fn of_block(farm: Farm, block: Block, estimate: Stock, step: Step) -> Figure
   }
 }
 
+// Every block's unrounded stock is within its ceiling, as `stock.estimate` leaves it.
+pub spec fn can_round(farm: Farm, stocks: [Stock]) -> Bool {
+  stocks.size == farm.blocks.all.size and every at, block in farm.blocks.all {
+    lots.total(stocks[at].lots) <= trees_left(block, stocks[at])
+  }
+}
+
+spec fn trees_left(block: Block, estimate: Stock) -> Int {
+  max(block.planted - estimate.known_cut - estimate.known_dead, 0)
+}
+
+// `shown` is a multiple of `step`, less than a step away from `trees`. It's the nearest one, with
+// halves going up, unless the next one up is over the ceiling.
+spec fn is_rounded(shown: Int, trees: Int, step: Step, ceiling: Int) -> Bool {
+  shown % step == 0
+    and -step < shown - trees < step
+    and 2 * (shown - trees) <= step
+    and (2 * (trees - shown) < step or shown + step > ceiling)
+}
+
+spec fn saleable_trees(farm: Farm, stand: [Lot]) -> Int {
+  stand.sum(lot => if outlook.product_of(farm, lot) is none { 0 } else { lot.trees })
+}
+
 // Returns the nearest multiple, with halves going up, or the one below if that's over the ceiling.
 fn to_multiple(trees: Int, step: Step, ceiling: Int) -> Int {
-  require 0 <= trees <= ceiling
+  proved require 0 <= trees <= ceiling
 
   nearest = (trees + step / 2) / step * step
   if nearest > ceiling { nearest - step } else { nearest }
