@@ -132,54 +132,64 @@ These would give a wrong report, so they're refused by file and line, like any o
 - A block with more trees cut than planted, counting sampled stumps that can't be in its harvests.
 
 ## What's proved, and what's tested
-Proved, for any run that finishes:
+These rules are proved for any run that finishes, apart from what's called only tested. A *group* is
+a block's trees of one height and grade.
 - **The ceiling.** A block's estimate never exceeds the trees planted less those that the harvest
-  records or the samples show to be cut or dead. A sampled tree comes off as well as the recorded
-  ones if the dates show that it isn't one of them. If those outnumber the planting, it's zero.
-- **Round numbers.** A block's rounded Standing and Saleable are multiples of N, and less than N away
-  from the unrounded ones. Each is the nearest, with halves going up, unless that's more than Planted
-  less Cut and Known dead. Neither is ever more than that (or than zero, if no trees are left), and
-  Saleable is never more than Standing. That rounding changes nothing else in the report or the
-  answer is only tested, as is handing it your N.
-- **Write-offs.** If a block has no cut trees and was measured in the first season, that year's
-  write-off lowers its estimate no further than to Planted less Known dead. That Known dead counts no
-  tree twice is only tested, as are other blocks' write-offs, and the rest of what sets an estimate
-  below its ceiling.
+  records or the samples show to be cut or dead. If those outnumber the planting, it's zero. A
+  sampled stump or dead tree comes off on top of the recorded ones if the dates show that it isn't
+  one of them. That an estimate isn't too low is only tested.
+- **Round numbers.** A block's rounded Standing and Saleable are each the nearest multiple of N, with
+  halves going up, or the multiple below if the nearest is more than Planted less Cut and Known dead.
+  So neither shows more trees than those leave, and Saleable is never more than Standing. That
+  rounding changes nothing else is only tested.
+- **Write-offs.** A write-off in the year of a block's latest measurements doesn't take its sampled
+  deaths off again. One case is proved: if a block was measured in the first season and shows no Cut,
+  that year's write-off lowers its estimate only as far as Planted less Known dead. The other cases
+  are only tested.
 - **Grades.** A living tree gets the grade of its worst defect, and a defect that the rules don't
-  list is refused. A measured block's stock has just the grades and heights of its latest sample,
-  plus the growth since, and no group of like trees has more than its share of the planting, rounded
-  up. If the block was measured in the first season and has no harvest line that year, each group is
-  within one tree of its share of the stock. Which trees the harvests and losses since a sample
-  took, and the grades that an unmeasured block borrows, are only tested.
-- **Sold trees.** Every tree that's projected as sold leaves the stock. The next season starts with
-  just the unsold ones, grown at their block's rate, less its losses to within one tree in a group.
-  A group's losses depend on how many of its own trees are unsold, and on no other sale. That a block
-  which sells nothing has its losses rounded to the nearest tree is only tested.
+  list is refused. The grades that an unmeasured block borrows are only tested.
+- **Samples.** A measured block's stock has just the grades and heights of its latest measurements,
+  plus the growth since. No group has more than its share of the planting, rounded up. If the block
+  was measured in the first season and has no harvest line that year, each group is within one tree
+  of its share of the stock. Which trees were cut or lost since the measurements is only tested.
+- **Sold trees.** A tree that's projected as sold never appears in a later season of that outlook.
+  Each season starts with just the last one's unsold trees, grown at their block's rate, less its
+  losses to within one tree in a group.
 - **Orders.** Each order that's due gets only trees of its species and size, at its grade or better,
   and no more than it asked for. It gets the worst such grade first, and then the tallest trees.
-  It's short only if no such tree is left unsold. Which seasons an order is due in is only tested.
-- **Promises.** If the promises are added after the standing orders, in the order that they were
-  made, each is filled in full and no standing order gets fewer trees in any season of the outlook,
-  even if buyers take fewer. A promise is none, or from `least` up to what was asked. It passes the
-  test with and without the margin, and unless it's all that was asked or `least` refused it, one
-  more tree wouldn't. That each request is answered in each of its seasons, that this test is given
-  your margin and just the earlier promises, and what "Limited by" says are only tested, against a
-  model that tries every count. A promise's growth labels are only tested too.
-- **Rates.** A growth rate is marked as a block's own just when enough of its trees were measured
-  again, and it's then what those trees gained in a year. Any rate is the first of the block's,
-  the species' and the farm's to have enough trees, or else an assumed one, and is marked as such.
-  Its label begins with "borrowed" just when it's the species' or the farm's. Counting the trees
-  for those two and for loss rates, and working those rates out, are only tested.
+  It's short only if no such tree is left unsold that season.
+- **Promises hurt nobody.** If the promises are added after the standing orders, in the order that
+  they were made, each is filled in full and no standing order gets fewer trees in any season of the
+  outlook, even if buyers take fewer.
+- **Promises are as large as they can be.** A promise is none, or from `least` up to what was asked.
+  It's filled in full and leaves no order or earlier promise with fewer trees, both with and without
+  the margin. One more tree would break that, unless the buyer got all that was asked, or `least`
+  refused what was spare. That each request is tried in each of its seasons, against just the orders
+  and the earlier promises, is only tested. So are its "Limited by" and its growth labels.
+- **Rates.** A rate comes from the block's own trees if enough were measured again, or else from its
+  species, or else from the whole farm, or else it's assumed. It's labeled "own" just when it's the
+  block's, and "borrowed" just when it's the species' or the farm's. A block's own growth is what its
+  trees gained in a year, or zero if they shrank. For borrowed growth and for every loss rate,
+  counting the trees and working out the rate are only tested.
 - **The season tables.** Every species and size that has saleable trees or orders gets a line, with
   the right totals for each grade, Ordered and Short. It says "on borrowed growth" or "on assumed
   growth" with the exact number of its trees that have grown at such a rate since they were last
-  measured, or since planting if they never were.
+  measured, or since planting if they never were. Its Saleable and Unsold are only tested.
 
-Also only tested: reading the files, matching lines to blocks and trees, and pointing out mistakes
-by file and line; refusing the four kinds of misleading record and no others, against a model;
-handing each step's results to the next; that asking changes nothing above the answer; and laying out
-the report, which includes putting each figure in its column, listing the short seasons and orders,
-warning of skipped orders and saying that no sampled tree is left. Overflow and indexes are checked
-at run time, and package.stet lets the program read files but never write one.
+The proofs also leave these to the tests:
+- Reading the files, including which grade each defect has, and matching lines to blocks and trees.
+- Pointing out mistakes by file and line, and refusing just the four kinds of misleading record.
+- That neither Cut nor Known dead counts a tree twice.
+- Which seasons an order or a promise is due in.
+- That editing orders.csv changes neither the stock, the rates nor how losses are rounded. Two rules
+  are proved only if that's so: promises still hold once you record them and run again, and a sale
+  from one group never changes another's losses.
+- Handing your options, such as `--round` and `--margin`, and each step's results to the next step.
+- That asking with `--requests` changes nothing above the answer.
+- Laying out the report: putting each figure in its column, listing the short seasons and orders,
+  warning of skipped orders and saying that no sampled tree is left.
+
+Overflow and indexes are checked at run time, and package.stet lets the program read files but never
+write one.
 
 The figures are estimates with no margin of error, and are only as good as the rows that you sample.
