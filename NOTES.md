@@ -1,10 +1,7 @@
 # Notes
 
 ## Open questions
-- `--round` was asked to show the nearest multiple, but that can be more trees than rule 1 allows:
-  a block of 980 with none cut or dead would show 1,000 standing with `--round 50`. Rule 1 is kept,
-  so just those figures go down to the multiple below, here 950. Is that what you want the bank and
-  the insurer to see? The table doesn't mark them.
+None.
 
 ## Rules that must always hold
 1. A block's estimate never exceeds the trees I planted, less those cut or known dead. That goes
@@ -79,6 +76,7 @@ Stock:
 Round numbers:
 - `--round N` shows Standing and Saleable to the nearest multiple of N, with halves going up. If that
   would be more than Planted less Cut and Known dead, it shows the multiple below, which may be a dash.
+  The table doesn't mark those figures.
 - N is typed without a comma, like every other number, though the heading writes `1,000`.
 
 Rates:
