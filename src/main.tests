@@ -902,3 +902,71 @@ test "rounding changes just Standing and Saleable, as a model does" (
     }
   })
 }
+
+// Expects this whole report for 2027. Unless they're learned, growth is 1 and nothing is lost.
+fn expect_report(rows: Rows, expected: Str, asking: Str = "", options: Str = "") {
+  with_farm(rows, () => {
+    write_file("farm/grades.csv", "grade,defects\nPremium,\nNo. 1,gap\ncull,rot")
+    write_file("farm/sizes.csv", "size,from,below\n6-7 ft,6,7\n7-8 ft,7,8")
+    write_file("requests.csv", "{requests_header}\n{asking}")
+    var command = "farm --from 2027 --seasons 1 --assume-growth 1 --assume-loss 0 {options}"
+    if not asking.is_empty() { command += " --requests requests.csv" }
+    expect run_command(command) == CommandResult { stdout: "{expected}\n" }
+  })
+}
+
+test "harvesting sampled trees doesn't raise the loss rate" with scenarios {
+  rows = Rows {
+    plantings: "A,Fir,2019,1000,1\nB,Fir,2022,2000,1",
+    harvests: "A,2026,900,0",
+    samples: walk("A", 2026, "7.5 ".repeat(100))
+      + walk("A", 2027, "cut ".repeat(90) + "dead ".repeat(10)),
+    orders: "Mart,Fir,6-7 ft,Premium,500,2027,2027",
+  }
+
+  expect_report(rows, """
+    Seasons that run short: none
+    Unsold trees grow on, and later seasons count on them.
+
+    SEASON 2027: every order is covered
+    Species  Size    Premium  No. 1  Saleable  Ordered  Short  Unsold
+    Fir      6-7 ft    1,181      -     1,181      500      -     681  1,181 on assumed growth
+
+    ESTIMATED STOCK IN 2027
+    Block  Species  Planted  Cut  Known dead  Standing  Saleable  Height  Based on
+    A      Fir        1,000  900          10         -         -       -  no sampled tree is left
+    B      Fir        2,000    -           -     1,181     1,181    6.00  unmeasured, grades from Fir
+
+    YEARLY GROWTH AND LOSSES
+    Block  Growth  Source     Loss  Source
+    A        1.00  assumed  10.00%  own, 100 trees
+    B        1.00  assumed  10.00%  borrowed from Fir, 100 trees
+    """)
+}
+
+test "a stump found years later was followed for as long as a dead tree" with scenarios {
+  rows = Rows {
+    plantings: "A,Fir,2019,1000,1\nB,Fir,2022,2000,1",
+    harvests: "A,2026,800,0",
+    samples: walk("A", 2021, "3 ".repeat(10)) + walk("A", 2027, "cut ".repeat(8) + "dead 9"),
+  }
+
+  expect_report(rows, """
+    Seasons that run short: none
+    Unsold trees grow on, and later seasons count on them.
+
+    SEASON 2027: no orders
+    Species  Size    Premium  No. 1  Saleable  Ordered  Short  Unsold
+    Fir      6-7 ft    1,747      -     1,747        -      -   1,747  1,747 on assumed growth
+
+    ESTIMATED STOCK IN 2027
+    Block  Species  Planted  Cut  Known dead  Standing  Saleable  Height  Based on
+    A      Fir        1,000  800           1       100         -    9.00  1 tree in 2027
+    B      Fir        2,000    -           -     1,747     1,747    6.00  unmeasured, grades from Fir
+
+    YEARLY GROWTH AND LOSSES
+    Block  Growth  Source    Loss  Source
+    A        1.00  assumed  2.67%  own, 10 trees
+    B        1.00  assumed  2.67%  borrowed from Fir, 10 trees
+    """)
+}
