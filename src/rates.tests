@@ -65,3 +65,56 @@ test "with nothing to learn from, a rate has to be assumed" {
   expect learn(farm, Policy { min_trees: 1, assumed_growth: 1, assumed_loss: 3 })
     == [Rates { growth: 1, growth_source: :assumed, loss: 3, loss_source: :assumed }]
 }
+
+type Years = Int where 0 <= it <= 2
+type BlockNumber = Int where 0 <= it <= 2
+type FewTrees = Int where 1 <= it <= 5
+
+// It was measured in 2022 and `followed` years later. Its next visit came after `missed` summers.
+data FollowedTree { block: BlockNumber, followed: Years, missed: Years, found: samples.Status }
+
+fn FollowedTree.lines(self, row: Int) -> Text {
+  block = "B{@block}"
+  last = 2022 + @followed
+  var lines = walk(block, 2022, "3", row)
+  if last > 2022 { lines += walk(block, last, "4", row) }
+  lines + walk(block, last + @missed + 1, if @found is :alive { "5" } else { @found.name }, row)
+}
+
+fn losses_of(trees: [FollowedTree], min_trees: MinTrees) -> List<(Loss, Source)> {
+  farm = Rows {
+    plantings: "B0,Fir,2020,1000,\nB1,Fir,2020,1000,\nB2,Pine,2020,1000,",
+    samples: List.filled_by(trees.size, row => trees[row].lines(row)).join(""),
+  }.farm()
+
+  learned = learn(farm, Policy { min_trees, assumed_growth: 1, assumed_loss: 3 })
+  learned.map(rates => (rates.loss, rates.loss_source))
+}
+
+test "finding a tree cut the next summer gives the same loss rates as finding it alive" (
+  trees: List<FollowedTree>,
+  min_trees: FewTrees,
+) {
+  var uncut = copy trees
+  for edit tree in uncut {
+    if tree.found is :cut and tree.missed == 0 { tree.found = :alive }
+  }
+
+  expect losses_of(trees, min_trees) == losses_of(uncut, min_trees)
+}
+
+test "it doesn't matter to the loss rates which of a block's two trees died, and which was cut" (
+  one: FollowedTree,
+  other: FollowedTree,
+  rest: List<FollowedTree>,
+  min_trees: FewTrees,
+) {
+  var pair: List<FollowedTree> = [
+    FollowedTree { ..one, found: :cut },
+    FollowedTree { ..other, block: one.block, found: :dead },
+  ]
+  before = losses_of(rest + pair, min_trees)
+  pair[0].found = :dead
+  pair[1].found = :cut
+  expect losses_of(rest + pair, min_trees) == before
+}
