@@ -25,6 +25,8 @@ None.
 14. With `--round N`, a rounded figure is a multiple of N, and less than N away from the unrounded one.
 15. A block never shows more Saleable than Standing.
 16. Rounding the stock table changes no shortage, no promise, and nothing else outside that table.
+17. Finding a tree cut the summer after it was last measured gives the same loss rates as finding it
+    alive.
 
 ## Other rules
 Records:
@@ -83,7 +85,9 @@ Rates:
 - Growth is the height that the same trees gained, over the years between. It's the same for every
   tree of a block in every year, and never below zero. Grades don't change as trees grow.
 - The loss rate is deaths among measured trees, over the years that they were followed. A death
-  between distant visits is put midway. Cutting isn't a loss. Write-offs don't change the rate.
+  between distant visits is put midway. Write-offs don't change the rate.
+- A measured tree that's found cut isn't lost, and was followed for as long as one found dead on that
+  walk. It counts among the loss rate's trees, also for `--min-trees`.
 - Growth and losses are borrowed separately. An assumed rate never overrides a learned one.
 
 Orders:

@@ -365,6 +365,15 @@ test "records at each limit are accepted, and an empty block says why" with scen
       Stumps   Fir        1,000   20           -         -         -       -  no sampled tree is left
       Young    Fir        2,000    -           1         -         -       -  no sampled tree is left
       Cleared  Fir          100  100           1         -         -       -  4 trees in 2026
+
+      YEARLY GROWTH AND LOSSES
+      Block    Growth  Source                       Loss  Source
+      Half       1.00  own, 5 trees                0.00%  own, 5 trees
+      Tall       1.00  borrowed from Fir, 5 trees  0.00%  borrowed from Fir, 10 trees
+      Last       1.00  borrowed from Fir, 5 trees  0.00%  borrowed from Fir, 10 trees
+      Stumps     1.00  borrowed from Fir, 5 trees  0.00%  own, 5 trees
+      Young      1.00  borrowed from Fir, 5 trees  0.00%  borrowed from Fir, 10 trees
+      Cleared    1.00  borrowed from Fir, 5 trees  0.00%  borrowed from Fir, 10 trees
       """)
   })
 }

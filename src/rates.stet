@@ -187,11 +187,12 @@ fn loss_of(tree: Tree) -> Evidence? {
   first = try tree.measurements.first()
   last = try tree.measurements.last()
   survived = 2 * (last.year - first.year)
-  if tree.status is :dead {
-    // If it was found dead n years after it was last measured, it died in year (n + 1) / 2 on
+  if tree.status is not :alive {
+    // If it was found gone n years after it was last measured, it went in year (n + 1) / 2 on
     // average.
     unseen = tree.status_year - last.year + 1
-    return Evidence { trees: 1, change: whole_tree.units, half_years: survived + unseen }
+    lost = if tree.status is :dead { whole_tree.units } else { 0 }
+    return Evidence { trees: 1, change: lost, half_years: survived + unseen }
   }
 
   if survived == 0 { none } else { Evidence { trees: 1, half_years: survived } }

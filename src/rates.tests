@@ -16,7 +16,7 @@ test "a tree that lost height counts, but a block doesn't shrink" {
 
 test "a loss is a measured tree that died, and not one that was cut, skipped or already dead" {
   rates = own_rates(walk("A", 2025, "5 5 5 5 5 5 dead") + walk("A", 2026, "6 6 6 dead cut - dead"))
-  expect rates.loss == 25 and rates.loss_source == :own(4)
+  expect rates.loss == 20 and rates.loss_source == :own(5)
 }
 
 test "losses are spread over the years between visits" {
