@@ -979,3 +979,57 @@ test "a stump found years later was followed for as long as a dead tree" with sc
     B        1.00  assumed  2.67%  borrowed from Fir, 10 trees
     """)
 }
+
+test "trees that were sold and recorded aren't promised again" with scenarios {
+  rows = Rows {
+    harvests: "A,2026,500,0",
+    samples: walk("A", 2026, "6.5 ".repeat(5) + "9 ".repeat(5)),
+    orders: "Mart,Fir,6-7 ft,Premium,500,2026,2026",
+  }
+
+  expected = """
+    Seasons that run short: none
+    Unsold trees grow on, and later seasons count on them.
+
+    SEASON 2027: no orders
+    No trees are saleable.
+
+    ESTIMATED STOCK IN 2027
+    Block  Species  Planted  Cut  Known dead  Standing  Saleable  Height  Based on
+    A      Fir        1,000  500           -       500         -   10.00  10 trees in 2026
+
+    YEARLY GROWTH AND LOSSES
+    Block  Growth  Source    Loss  Source
+    A        1.00  assumed  0.00%  assumed
+
+    REQUESTS: 0 promised of 500 asked
+    Buyer  Species  Size    Grade    Season  Asked  Promised  Limited by
+    Lot    Fir      7-8 ft  Premium    2027    500         -  too few trees
+    """
+
+  expect_report(rows, expected, "Lot,Fir,7-8 ft,Premium,500,,,")
+}
+
+test "a harvest of more than was saleable goes on to the tallest that aren't culls" with scenarios {
+  rows = Rows {
+    harvests: "A,2026,400,0",
+    samples: walk("A", 2026, "6.5 6.5 6.5 9 9 5.5 5.5 5.5 5.5 7.5:rot"),
+  }
+
+  expect_report(rows, """
+    Seasons that run short: none
+    Unsold trees grow on, and later seasons count on them.
+
+    SEASON 2027: no orders
+    Species  Size    Premium  No. 1  Saleable  Ordered  Short  Unsold
+    Fir      6-7 ft      400      -       400        -      -     400  400 on assumed growth
+
+    ESTIMATED STOCK IN 2027
+    Block  Species  Planted  Cut  Known dead  Standing  Saleable  Height  Based on
+    A      Fir        1,000  400           -       600       400    7.42  10 trees in 2026
+
+    YEARLY GROWTH AND LOSSES
+    Block  Growth  Source    Loss  Source
+    A        1.00  assumed  0.00%  assumed
+    """)
+}
