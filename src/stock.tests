@@ -1,4 +1,5 @@
 import ./fixtures { Rows, walk }
+import ./outlook
 import ./rates { Loss }
 
 // Every block grows by 1 a year.
@@ -225,6 +226,27 @@ test "a tree that was cut since its block was inspected is never offered again" 
         and tree.is_cull == (lot.grade == 3)
     )
   }
+}
+
+test "recording a sale takes just trees that were on offer, and the tallest of them" (
+  trees: List<InspectedTree>,
+  measured: PastYear,
+  drawn: Size,
+) {
+  notes = trees.map(tree => "{tree.height}{if tree.is_cull { ":rot" } else { "" }}")
+  rows = Rows { samples: walk("A", measured, "{measured - 2021} {notes.join(" ")}") }
+  farm = rows.farm()
+  var unsold = copy stocks_of(rows)[0].lots
+  offered = lots.count(unsold.filter(lot => outlook.product_of(farm, lot) is not none))
+  sold = offered - drawn % (offered + 1)
+  for _ in 0..sold {
+    at = unsold.find_max_by(
+      lot => (lot.trees > 0 and outlook.product_of(farm, lot) is not none, lot.height)
+    ) else panic("a tree was on offer")
+    unsold[at].trees -= 1
+  }
+
+  expect stocks_of(Rows { ..rows, harvests: "A,2027,{sold}," })[0].lots == unsold
 }
 
 // A tree that was alive in 2025, and met its fate before the walk of 2027.
