@@ -61,9 +61,10 @@ Stock:
 - A sampled stump or dead tree adds to the known ones just when it can't be among those in
   harvests.csv. It can't be in a year before it was last measured, or in one whose trees are all
   accounted for. Nor can a stump be in the year that it was found, or a later one.
-- Harvests since the sample are taken to have cut the tallest trees, even any too tall to sell, and
-  culls last. Each year since loses the larger of its recorded and its expected deaths, but the
-  first season loses both.
+- A harvest since the sample takes the trees that were saleable in its year, then the others, and
+  culls last. Within each of those it takes the tallest first.
+- Each year since the sample loses the larger of its recorded and its expected deaths, but the first
+  season loses both.
 - A write-off in the year of the latest measurements first covers the dead that the samples already
   took off beyond earlier years' write-offs, and only the rest are that year's recorded deaths. The
   samples take off less than their share if it would leave no room for the trees measured alive.

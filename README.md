@@ -117,6 +117,10 @@ Choose typical rows, list every position in them, dead trees and stumps included
 row and tree numbers from year to year. Rates are learned from the trees that you visit again. A
 block with too few borrows from its species, or else from the whole farm. NOTES.md has the method.
 
+harvests.csv doesn't say which trees you cut. A harvest is taken from the trees that were saleable in
+its year, tallest first, and then from the tallest of the others, with culls last. That's a guess
+until you measure the block again.
+
 A block whose sampled trees are all dead or cut has no stock, and its "Based on" reads
 `no sampled tree is left`. If trees do stand there, sample another row.
 

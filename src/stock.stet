@@ -3,8 +3,9 @@
 import ./blocks { Block, Harvest }
 import ./census
 import ./farm { Farm }
-import ./grading { Grade, Grades }
+import ./grading { Grade }
 import ./lots { Lot }
+import ./outlook
 import ./rates { Rates }
 import ./samples { Measurement, Tree }
 import ./units { Count, Length, Year }
@@ -151,7 +152,7 @@ fn estimate_block(farm: Farm, at: Size, survey: Survey, rates: [Rates]) -> Stock
     }
 
     harvests = block.harvests.filter(harvest => harvest.year == year)
-    cut_tallest(edit stand, harvests.sum(harvest => harvest.cut), farm.grades)
+    cut_likeliest(edit stand, harvests.sum(harvest => harvest.cut), farm)
 
     // The survey year's write-off first covers the dead that the samples already took off.
     written_off = harvests.sum(harvest => harvest.dead)
@@ -200,13 +201,20 @@ proof fn years_are_apart(harvests: [Harvest], year: Year) {
   if not harvests.is_empty() { years_are_apart(harvests[..harvests.size - 1], year) }
 }
 
-// The records don't say which trees were cut, so this takes the tallest, and culls last.
-fn cut_tallest(edit stand: List<Lot>, trees: Count, grades: Grades) {
+// The records don't say which trees were cut, so this takes the saleable ones first and culls last,
+// and otherwise the tallest.
+fn cut_likeliest(edit stand: List<Lot>, trees: Count, farm: Farm) {
   claim lots.is_left_of(stand, old stand)
   claim if trees == 0 { stand == old stand }
 
   var positions = List.filled_by(stand.size, at => Size(at))
-  positions.sort_by(at => (not grades.can_sell(stand[at].grade), -stand[at].height.units))
+  positions.sort_by(
+    at => (
+      outlook.product_of(farm, stand[at]) is none,
+      not farm.grades.can_sell(stand[at].grade),
+      -stand[at].height.units,
+    )
+  )
   _ = lots.cut(edit stand, positions, trees)
 }
 

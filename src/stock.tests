@@ -1,5 +1,4 @@
 import ./fixtures { Rows, walk }
-import ./outlook
 import ./rates { Loss }
 
 // Every block grows by 1 a year.
@@ -210,7 +209,11 @@ test "a tree that was cut since its block was inspected is never offered again" 
   var field = copy trees, harvests = ""
   for year in inspected..=2027 {
     for _ in 0..cuts[year - 2023] {
-      at = field.find_max_by(tree => (not tree.is_cull, tree.height)) else break
+      at = field.find_max_by(tree => {
+        is_saleable = not tree.is_cull and 6 <= tree.height + year - inspected < 8
+        (is_saleable, not tree.is_cull, tree.height)
+      }) else break
+
       _ = field.remove(at)
       harvests += "A,{year},1,\n"
     }
