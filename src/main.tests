@@ -1033,3 +1033,36 @@ test "a harvest of more than was saleable goes on to the tallest that aren't cul
     A        1.00  assumed  0.00%  assumed
     """)
 }
+
+test "a harvest after stumps were found comes off on top of their share" with scenarios {
+  rows = Rows {
+    harvests: "A,2026,100,0\nA,2027,400,0",
+    samples: walk("A", 2026, "6.5 ".repeat(10))
+      + walk("A", 2026, "6.5 ".repeat(10), row: 2)
+      + walk("A", 2027, "cut ".repeat(10)),
+  }
+
+  expected = """
+    Seasons that run short: none
+    Unsold trees grow on, and later seasons count on them.
+    Trees already cut in 2027 are left out, but that season's orders count in full.
+
+    SEASON 2027: no orders
+    Species  Size    Premium  No. 1  Saleable  Ordered  Short  Unsold
+    Fir      7-8 ft      100      -       100        -      -     100  100 on assumed growth
+
+    ESTIMATED STOCK IN 2027
+    Block  Species  Planted  Cut  Known dead  Standing  Saleable  Height  Based on
+    A      Fir        1,000  500           -       100       100    7.50  20 trees in 2026
+
+    YEARLY GROWTH AND LOSSES
+    Block  Growth  Source    Loss  Source
+    A        1.00  assumed  0.00%  own, 10 trees
+
+    REQUESTS: 100 promised of 500 asked
+    Buyer  Species  Size    Grade    Season  Asked  Promised  Limited by
+    Lot    Fir      7-8 ft  Premium    2027    500       100  too few trees  100 on assumed growth
+    """
+
+  expect_report(rows, expected, "Lot,Fir,7-8 ft,Premium,500,,,")
+}
