@@ -1,5 +1,6 @@
 import ./fixtures { Rows, walk }
 import ./rates { Loss }
+import ./samples { Status }
 
 // Every block grows by 1 a year.
 fn stocks_of(rows: Rows, loss: Loss = 0) -> List<Stock> {
@@ -325,4 +326,59 @@ test "a block whose sampled trees are all dead or cut has no stock" (trees: List
   })[0]
 
   expect lots.count(stock.lots) == if lines.is_empty() { 1001 } else { 0 }
+}
+
+type SampleYear = Int where 2024 <= it <= 2027
+type Tall = Int where 3 <= it <= 6
+
+// It's in a row of its own, which is walked in each year up to `last` that isn't skipped. It's
+// alive until that last walk, which finds it as `found`. Its height is that of 2024.
+data RowTree { height: Tall, has_gap: Bool, found: Status, last: SampleYear, skipped: [Bool; 3] }
+
+fn RowTree.is_measured_in(self, year: Int) -> Bool {
+  if year < @last { not @skipped[year - 2024] } else { year == @last and @found is :alive }
+}
+
+// Block A has each year's cut and dead from 2023 on. B is there to lend it grades.
+data DrawnBlock { trees: List<RowTree>, records: [(u8, u8); 5], unrecorded: u16 }
+
+fn DrawnBlock.planted(self) -> Int {
+  @trees.size + @records.sum(((cut, dead)) => Int(cut) + dead) + @unrecorded
+}
+
+fn DrawnBlock.rows(self) -> Rows {
+  var harvests = "", lines = walk("B", 2027, "6")
+  for at, (cut, dead) in @records { harvests += "A,{2023 + at},{cut},{dead}\n" }
+  for row, tree in @trees {
+    for year in 2024..=tree.last {
+      note = "{tree.height + year - 2024}{if tree.has_gap { ":gap" } else { "" }}"
+      if tree.is_measured_in(year) { lines += walk("A", year, note, row) }
+    }
+
+    if tree.found is not :alive { lines += walk("A", tree.last, tree.found.name, row) }
+  }
+
+  Rows { plantings: "A,Fir,2020,{@planted()},\nB,Fir,2020,1,", harvests, samples: lines }
+}
+
+fn Stock.saleable(self) -> Int {
+  lots.count(@lots.filter(lot => lot.grade < 3 and 6 <= lot.height < 8))
+}
+
+test "more trees cut in the first season lower the stock by just that many" (
+  block: DrawnBlock,
+  drawn: u16,
+  has_losses: Bool,
+) {
+  rows = block.rows()
+  loss: Loss = if has_losses { 10 } else { 0 }
+  before = stocks_of(rows, loss)[0]
+  most = block.trees.size + block.unrecorded
+  for more in [min(most, 1), most / 4, drawn % (most + 1)] {
+    after = stocks_of(Rows { ..rows, harvests: "{rows.harvests}A,2027,{more}," }, loss)[0]
+    expect lots.count(after.lots) == max(lots.count(before.lots) - more, 0)
+
+    // A write-off would fall evenly on whatever the harvest left.
+    if block.records[4].1 == 0 { expect after.saleable() == max(before.saleable() - more, 0) }
+  }
 }
