@@ -27,6 +27,8 @@ None.
 16. Rounding the stock table changes no shortage, no promise, and nothing else outside that table.
 17. Finding a tree cut the summer after it was last measured gives the same loss rates as finding it
     alive.
+18. Recording N more trees cut in the first season lowers that block's Standing by exactly N, or to
+    none.
 
 ## Other rules
 Records:
@@ -57,7 +59,12 @@ Stock:
   however few. The report says how many.
 - The cut and the dead are each the larger of what's known and the sample's share of the planting.
   Shares come from the rows walked in that year or since, where a skipped tree keeps its last status.
-- Trees that were measured alive count even so, as far as rule 1 allows.
+- A harvest in the year that stumps were found, or later, comes off on top of their share. Stumps
+  found after it may be its own, so the cut is the largest total that any year's stumps give.
+- Trees that were measured alive count even so, as far as rule 1 allows, less any cut since the last
+  finding. That's the last walk that measured a tree, or found a new stump or dead tree.
+- If the shares leave fewer trees than the years since the sample do, the difference comes off
+  evenly. It does so just before any cut since the last finding, or else in the first season.
 - A sampled stump or dead tree adds to the known ones just when it can't be among those in
   harvests.csv. It can't be in a year before it was last measured, or in one whose trees are all
   accounted for. Nor can a stump be in the year that it was found, or a later one.

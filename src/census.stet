@@ -79,12 +79,14 @@ pub fn of_block(planted: Count, harvests: [Harvest], trees: [Tree], surveyed: Ye
     every tree in trees { tree.status is :alive }
   }
 
-  likely_cut = max(known_cut, expand(sample, :cut, planted))
+  likely_cut = max(known_cut, shown_by_stumps(sample, harvests, planted))
   prove if known_cut == 0 { likely_cut == 0 }
-  likely_dead = max(known_dead, expand(sample, :dead, planted))
+  likely_dead = max(known_dead, expand(sample.count(tree => tree.status is :dead), sample, planted))
   seen_alive = sample.count(tree => tree.status is :alive and tree.status_year == surveyed)
 
-  likely = max(planted - likely_cut - likely_dead, seen_alive)
+  // Any harvest that no walk has followed may have taken the trees that were seen alive.
+  cut_unseen = cut_since(harvests, samples.last_finding(trees) else surveyed)
+  likely = max(planted - likely_cut - likely_dead, max(seen_alive - cut_unseen, 0))
 
   // A tree that the samples call dead may be in the records as cut, so this can be negative.
   possible = planted - known_cut - known_dead
@@ -138,11 +140,29 @@ pub fn known_gone(
   known
 }
 
-// Returns how many of the block's trees have this status, if it's like the sample.
-fn expand(sample: [Tree], status: Status, planted: Count) -> Int {
-  claim result == 0 or any tree in sample { tree.status == status }
+// Returns how many trees were cut, going by the sample's stumps. A harvest in the year that some
+// were found, or later, is on top of their share, though it may be what left later stumps.
+fn shown_by_stumps(sample: [Tree], harvests: [Harvest], planted: Count) -> Int {
+  claim result == 0 or any tree in sample { tree.status == :cut }
+
+  stumps = sample.filter(tree => tree.status is :cut)
+  var cut = 0
+  for year in Set.of(stumps.map(stump => stump.status_year)) {
+    share = expand(stumps.count(stump => stump.status_year <= year), sample, planted)
+    cut = max(cut, share + cut_since(harvests, year))
+  }
+
+  cut
+}
+
+fn cut_since(harvests: [Harvest], year: Year) -> Int {
+  harvests.filter(harvest => harvest.year >= year).sum(harvest => harvest.cut)
+}
+
+// Returns the share of the planting that this many of the sample's trees make up.
+fn expand(trees: Int, sample: [Tree], planted: Count) -> Int {
+  claim if trees == 0 { result == 0 }
 
   if sample.is_empty() { return 0 }
-  planted.mul_div(sample.count(tree => tree.status == status), sample.size, :half_up)
-    else panic("a share is no more than the whole")
+  planted.mul_div(trees, sample.size, :half_up) else panic("a share is no more than the whole")
 }

@@ -16,6 +16,14 @@ test "the cut and the dead are each the larger of the records and the sample's s
   expect census("A,2025,150,250", "").standing == 600
 }
 
+test "a harvest is on top of the stumps found by its year, and may be those found later" {
+  rows = walk("A", 2024, "4 4 4 cut") + walk("A", 2026, "6 6 cut cut")
+  expect census("A,2023,300,", rows).standing == 500
+  expect census("A,2024,200,", rows).standing == 500
+  expect census("A,2024,200,\nA,2025,100,", rows).standing == 450
+  expect census("A,2024,200,\nA,2026,100,", rows).standing == 400
+}
+
 test "a tree that died after the records were made isn't one of theirs" {
   rows = walk("A", 2025, "5 5") + walk("A", 2026, "6 dead")
   expect census("A,2024,,50", rows).known_dead == 51
@@ -35,6 +43,12 @@ test "trees that were seen alive are counted, unless the records leave no room f
   expect census("A,2025,900,", row).standing == 2
   expect census("A,2025,997,", row).standing == 1
   expect census("A,2025,1000,", row).standing == 0
+}
+
+test "trees that were seen alive can still be cut after the last walk" {
+  row = walk("A", 2026, "6 6 dead dead")
+  expect census("A,2025,900,\nA,2026,1,", row).standing == 1
+  expect census("A,2025,900,\nA,2026,3,", row).standing == 0
 }
 
 test "a tree that was skipped in the latest walk wasn't seen alive" {

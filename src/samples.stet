@@ -42,6 +42,9 @@ pub fn are_all_gone(trees: [Tree]) -> Bool {
   not trees.is_empty() and trees.all(tree => tree.status is not :alive)
 }
 
+// The last year in which a tree was measured, or was first found dead or cut.
+pub fn last_finding(trees: [Tree]) -> Year? { trees.map(tree => tree.status_year).max() }
+
 data SampleRow {
   block: Name,
   year: Year,

@@ -130,6 +130,8 @@ fn estimate_block(farm: Farm, at: Size, survey: Survey, rates: [Rates]) -> Stock
   trees_then = farm.samples[at].filter_map(tree => tree.as_of(survey.year))
   then = census.of_block(block.planted, harvests_then, trees_then, survey.year)
   unrecorded_dead = then.dead - harvests_then.sum(harvest => harvest.dead)
+  now = census.of_block(block.planted, block.harvests, farm.samples[at], survey.year)
+  last_finding = samples.last_finding(farm.samples[at]) else survey.year
 
   var stand = lots.scaled(survey.lots, then.standing)
   spec expanded = stand
@@ -152,7 +154,14 @@ fn estimate_block(farm: Farm, at: Size, survey: Survey, rates: [Rates]) -> Stock
     }
 
     harvests = block.harvests.filter(harvest => harvest.year == year)
-    cut_likeliest(edit stand, harvests.sum(harvest => harvest.cut), farm)
+    cut = harvests.sum(harvest => harvest.cut)
+    if cut > 0 and year >= last_finding {
+      // Whatever the walks take off was gone by now, so this harvest can't have taken it.
+      to_come = block.harvests.filter(harvest => harvest.year >= year)
+      lots.thin(edit stand, now.standing + to_come.sum(harvest => harvest.cut + harvest.dead))
+    }
+
+    cut_likeliest(edit stand, cut, farm)
 
     // The survey year's write-off first covers the dead that the samples already took off.
     written_off = harvests.sum(harvest => harvest.dead)
@@ -164,7 +173,6 @@ fn estimate_block(farm: Farm, at: Size, survey: Survey, rates: [Rates]) -> Stock
     lots.thin(edit stand, survivors)
   }
 
-  now = census.of_block(block.planted, block.harvests, farm.samples[at], survey.year)
   prove if is_up_to_date(farm, at, survey.year) { harvests_then == block.harvests }
   prove if is_up_to_date(farm, at, survey.year) { now == then }
 

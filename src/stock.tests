@@ -70,6 +70,12 @@ test "stumps that were found before a harvest aren't among its trees" {
   expect stock.known_cut == 70
 }
 
+test "a harvest comes out of what a new row of stumps or dead trees left" {
+  samples = walk("A", 2025, "5 2") + walk("A", 2026, each("cut cut", "dead dead"), row: 2)
+  rows = Rows { samples, harvests: "A,{each(2026, 2027)},250," }
+  expect stocks_of(rows)[0].summary() == [(0, 4, 250)]
+}
+
 test "trees written off since the sample count toward that year's losses" {
   samples = walk("A", 2026, "5 dead")
   expect stocks_of(Rows { samples, harvests: "A,2026,,520" }, 10)[0].summary() == [(0, 6, 450)]
