@@ -1066,3 +1066,77 @@ test "a harvest after stumps were found comes off on top of their share" with sc
 
   expect_report(rows, expected, "Lot,Fir,7-8 ft,Premium,500,,,")
 }
+
+test "stumps aren't promised" with scenarios {
+  rows = Rows {
+    plantings: "A,Fir,2020,20,1",
+    samples: walk("A", 2026, "6.5 ".repeat(10))
+      + walk("A", 2026, "3 ".repeat(10), row: 2)
+      + walk("A", 2027, "cut ".repeat(10)),
+  }
+
+  expected = """
+    Seasons that run short: none
+    Unsold trees grow on, and later seasons count on them.
+
+    SEASON 2027: no orders
+    No trees are saleable.
+
+    ESTIMATED STOCK IN 2027
+    Block  Species  Planted  Cut  Known dead  Standing  Saleable  Height  Based on
+    A      Fir           20   10           -        10         -    4.00  20 trees in 2026
+
+    YEARLY GROWTH AND LOSSES
+    Block  Growth  Source    Loss  Source
+    A        1.00  assumed  0.00%  own, 10 trees
+
+    REQUESTS: 0 promised of 10 asked
+    Buyer  Species  Size    Grade    Season  Asked  Promised  Limited by
+    Lot    Fir      7-8 ft  Premium    2027     10         -  too few trees
+    """
+
+  expect_report(rows, expected, "Lot,Fir,7-8 ft,Premium,10,,,")
+}
+
+test "a harvest or a write-off first takes the trees that were found gone" with scenarios {
+  var samples = ""
+  for (block, note) in [("A", "cut "), ("P", "dead ")] {
+    samples += walk(block, 2026, "5.5 ".repeat(10)) + walk(block, 2026, "6.5 ".repeat(10), row: 2)
+    samples += walk(block, 2027, note.repeat(10))
+  }
+
+  rows = Rows {
+    plantings: "A,Fir,2020,200,1\nP,Pine,2020,200,1",
+    harvests: "A,2026,120,0\nP,2027,0,100",
+    samples,
+    orders: "Mart,Fir,7-8 ft,Premium,80,2027,2027",
+  }
+
+  expected = """
+    Seasons that run short: none
+    Unsold trees grow on, and later seasons count on them.
+
+    SEASON 2027: every order is covered
+    Species  Size    Premium  No. 1  Saleable  Ordered  Short  Unsold
+    Fir      7-8 ft       80      -        80       80      -       -  80 on assumed growth
+    Pine     7-8 ft      100      -       100        -      -     100  100 on assumed growth
+
+    ESTIMATED STOCK IN 2027
+    Block  Species  Planted  Cut  Known dead  Standing  Saleable  Height  Based on
+    A      Fir          200  120           -        80        80    7.50  20 trees in 2026
+    P      Pine         200    -         100       100       100    7.50  20 trees in 2026
+
+    YEARLY GROWTH AND LOSSES
+    Block  Growth  Source    Loss  Source
+    A        1.00  assumed  0.00%  assumed
+    P        1.00  assumed  0.00%  assumed
+
+    REQUESTS: 0 promised of 100 asked
+    Buyer  Species  Size    Grade    Season  Asked  Promised  Limited by
+    Lot    Fir      6-7 ft  Premium    2027     50         -  too few trees
+    Lot    Pine     6-7 ft  Premium    2027     50         -  too few trees
+    """
+
+  asking = "Lot,Fir,6-7 ft,Premium,50,,,\nLot,Pine,6-7 ft,Premium,50,,,"
+  expect_report(rows, expected, asking, "--min-trees 50")
+}
