@@ -38,6 +38,13 @@ pub fn estimate(farm: Farm, rates: [Rates]) -> List<Stock> {
     every at, stock in result { follows_samples(stock, farm, at, rates) }
   }
 
+  // No tree stands for measured trees that have all been found cut or dead since.
+  claim if succeeds {
+    every at, stock in result {
+      stands_for_living(stock, farm.samples[at], rates, farm.blocks.season)
+    }
+  }
+
   // A death that's both sampled and written off comes off once.
   claim if succeeds {
     every at, block in farm.blocks.all {
@@ -72,6 +79,22 @@ spec fn takes_deaths_off_once(stock: Stock, block: Block, trees: [Tree], season:
   earlier = block.harvests.filter(harvest => harvest.year < season)
   before = census.of_block(block.planted, earlier, trees, season)
   lots.total(stock.lots) == min(before.standing, max(block.planted - stock.known_dead, 0))
+}
+
+// A measured block's trees are all like one that was measured then and hasn't been found gone.
+spec fn stands_for_living(stock: Stock, trees: [Tree], rates: [Rates], season: Year) -> Bool {
+  if stock.basis is not :measured(_) { return true }
+  every lot in stock.lots {
+    lot.trees == 0 or any tree in trees {
+      tree.status is :alive
+        and tree.measurements.last() is some(last)
+        and last.year == stock.surveyed
+        and last.grade == lot.grade
+        and lot.height.units
+          == last.height.units
+            + max(season - stock.surveyed, 0) * (rates.get(lot.block)?.growth.units else 0)
+    }
+  }
 }
 
 spec fn follows_samples(stock: Stock, farm: Farm, at: Int, rates: [Rates]) -> Bool {

@@ -388,3 +388,38 @@ test "more trees cut in the first season lower the stock by just that many" (
     if block.records[4].1 == 0 { expect after.saleable() == max(before.saleable() - more, 0) }
   }
 }
+
+// It was measured in 2025. If it's gone, it was found so in 2026 or 2027, and may be in the
+// records.
+data MeasuredTree { height: Tall, has_gap: Bool, found: Status, is_late: Bool, is_recorded: Bool }
+
+test "trees that are found gone take just their own kind with them, and only once" (
+  row: List<MeasuredTree>,
+  rows: RowCount,
+) {
+  if row.is_empty() { return }
+  var harvests = "", lines = ""
+  for at, tree in row {
+    lines += walk("A", 2025, "{tree.height}{if tree.has_gap { ":gap" } else { "" }}", at)
+    if tree.found is :alive { continue }
+    year = if tree.is_late { 2027 } else { 2026 }
+    lines += walk("A", year, tree.found.name, at)
+    if not tree.is_recorded { continue }
+    harvests += if tree.found is :cut {
+      "A,{year - 1},{rows},\n"
+    } else {
+      "A,{2025 + at % 3},,{rows}\n"
+    }
+  }
+
+  stock =
+    stocks_of(Rows { plantings: "A,Fir,2020,{rows * row.size},", harvests, samples: lines })[0]
+  living = row.filter(tree => tree.found is :alive)
+  expect lots.count(stock.lots) == rows * living.size
+  for lot in stock.lots {
+    expect lot.trees
+      == rows * living.count(
+        tree => 100 * (tree.height + 2) == lot.height.units and tree.has_gap == (lot.grade == 1)
+      )
+  }
+}
