@@ -29,6 +29,8 @@ None.
     alive.
 18. Recording N more trees cut in the first season lowers that block's Standing by exactly N, or to
     none.
+19. If every tree of one height and grade in a block's latest measurements has since been found cut or
+    dead, none of the trees that they stood for is standing.
 
 ## Other rules
 Records:
@@ -68,8 +70,14 @@ Stock:
 - A sampled stump or dead tree adds to the known ones just when it can't be among those in
   harvests.csv. It can't be in a year before it was last measured, or in one whose trees are all
   accounted for. Nor can a stump be in the year that it was found, or a later one.
-- A harvest since the sample takes the trees that were saleable in its year, then the others, and
-  culls last. Within each of those it takes the tallest first.
+- A tree of the latest measurements that's since been found cut or dead takes with it the trees that
+  it stood for, of its own height and grade. It still counts in "Based on", and in borrowed grades.
+- A harvest or write-off that such a tree could be in takes its trees before any others that stood
+  then. The earliest year goes first, and so does the tree that was found first.
+- Those trees come off before any yearly losses, and leave the rest to the nearest tree. The rest
+  have their own losses in full, since the dead that were found stood for other trees.
+- Beyond those, a harvest since the sample takes the trees that were saleable in its year, then the
+  others, and culls last. Within each of the three it takes the tallest first.
 - Each year since the sample loses the larger of its recorded and its expected deaths, but the first
   season loses both.
 - A write-off in the year of the latest measurements first covers the dead that the samples already

@@ -121,12 +121,17 @@ harvests.csv doesn't say which trees you cut. A harvest is taken from the trees 
 its year, tallest first, and then from the tallest of the others, with culls last. That's a guess
 until you measure the block again.
 
+If you later find one of the latest measured trees cut or dead, the trees that it stood for go with
+it. A harvest or write-off that it could be in takes those first, so they come off once. A harvest in
+the year that you found stumps, or later, comes off on top of their share.
+
 A block whose sampled trees are all dead or cut has no stock, and its "Based on" reads
 `no sampled tree is left`. If trees do stand there, sample another row.
 
 A death that's both sampled and written off comes off once, if it's written off in the year of the
-block's latest measurements or before. A later year's write-off counts in full, so any sampled
-deaths in it come off twice until you measure the block again.
+block's latest measurements or before. So does that of a tree which was alive in them. Otherwise a
+later year's write-off counts in full, so any deaths in it that those measurements had already found
+come off twice until you measure the block again.
 
 These would give a wrong report, so they're refused by file and line, like any other mistake:
 - A walk along a row that skips over half of the trees that its previous walk found alive, or skips

@@ -38,17 +38,17 @@ pub fn count(lots: [Lot]) -> Int {
   lots.sum(lot => lot.trees)
 }
 
-// Returns lots in the same proportions, with this many trees between them. Fractions of a tree
-// carry over to the next lot, so any run of lots, such as a grade, is within one tree of its exact
-// share.
-pub fn scaled(lots: [Lot], trees: Count) -> List<Lot> {
-  require count(lots) > 0
-  claim total(result) == trees
+// Returns each lot's share of `trees`, given that it has its own trees out of `whole`. Fractions of
+// a tree carry over to the next lot, so any run of lots, such as a grade, is within one tree of its
+// exact share.
+pub fn scaled(lots: [Lot], whole: Int, trees: Count) -> List<Lot> {
+  require whole > 0 and count(lots) <= whole
+  claim total(result) <= trees
+  claim if total(lots) == whole { total(result) == trees }
   claim result.size == lots.size and every at, lot in lots {
-    is_alike(result[at], lot) and is_share(result[at].trees, trees, lot.trees, total(lots))
+    is_alike(result[at], lot) and is_share(result[at].trees, trees, lot.trees, whole)
   }
 
-  whole = count(lots)
   var shares = List<Lot>(), carry = whole / 2
   for at, lot in lots {
     invariant 0 <= carry < whole
@@ -71,7 +71,7 @@ pub fn thin(edit lots: List<Lot>, most: Count) {
     every at, lot in old lots { is_share(lots[at].trees, most, lot.trees, total(old lots)) }
   }
 
-  if count(lots) > most { lots = scaled(lots, most) }
+  if count(lots) > most { lots = scaled(lots, count(lots), most) }
 }
 
 // Cuts up to `wanted` trees from the lots at these positions, in that order, and returns how many.

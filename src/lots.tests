@@ -10,14 +10,15 @@ fn losing(loss: Loss) -> Rates {
   Rates { growth: 0.75, growth_source: :assumed, loss, loss_source: :assumed }
 }
 
-expect counts_of(scaled(lots_of([1, 1, 1]), 100)) == [33, 34, 33]
-expect counts_of(scaled(lots_of([3, 0, 1]), 1000)) == [750, 0, 250]
+expect counts_of(scaled(lots_of([1, 1, 1]), 3, 100)) == [33, 34, 33]
+expect counts_of(scaled(lots_of([3, 0, 1]), 4, 1000)) == [750, 0, 250]
+expect counts_of(scaled(lots_of([1, 1]), 3, 100)) == [33, 34]
 
 test "each scaled lot is within one tree of its exact share" (counts: List<u16>, trees: Count) {
   sample = lots_of(counts.map(each_count => Count(each_count)))
   whole = count(sample)
   if whole == 0 { return }
-  for at, lot in scaled(sample, trees) {
+  for at, lot in scaled(sample, whole, trees) {
     expect (lot.trees * whole - sample[at].trees * trees).abs() < whole
   }
 }

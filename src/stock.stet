@@ -108,7 +108,7 @@ spec fn expands(stock: Stock, survey: Survey, farm: Farm, at: Int, rates: [Rates
   stock.surveyed == survey.year
     and stock.basis == survey.basis
     and has_grown(stock.lots, survey.lots, rates, max(farm.blocks.season - survey.year, 0))
-    and is_within_shares(stock.lots, survey.lots, farm.blocks.all[at].planted)
+    and is_within_shares(stock.lots, survey, farm.blocks.all[at].planted)
     and if is_up_to_date(farm, at, survey.year) { is_in_proportion(stock.lots, survey.lots) }
 }
 
@@ -123,9 +123,9 @@ spec fn has_grown(stand: [Lot], sampled: [Lot], rates: [Rates], years: Int) -> B
 }
 
 // No lot has more than its sample's share of the planting, rounded up.
-spec fn is_within_shares(stand: [Lot], sampled: [Lot], planted: Int) -> Bool {
-  stand.size == sampled.size and every at, lot in sampled {
-    (stand[at].trees - 1) * lots.total(sampled) < planted * lot.trees
+spec fn is_within_shares(stand: [Lot], survey: Survey, planted: Int) -> Bool {
+  stand.size == survey.lots.size and every at, lot in survey.lots {
+    (stand[at].trees - 1) * (lots.total(survey.lots) + survey.gone.size) < planted * lot.trees
   }
 }
 
@@ -144,6 +144,8 @@ spec fn is_up_to_date(farm: Farm, at: Int, surveyed: Int) -> Bool {
 
 // Expands the survey to the block as it was then, and replays the years since.
 fn estimate_block(farm: Farm, at: Size, survey: Survey, rates: [Rates]) -> Stock {
+  proved require survey.gone.is_empty()
+    or any tree in farm.samples[at] { tree.status_year > survey.year }
   claim is_within_records(result, farm.blocks.all[at], farm.samples[at])
   claim expands(result, survey, farm, at, rates)
   claim takes_deaths_off_once(result, farm.blocks.all[at], farm.samples[at], farm.blocks.season)
@@ -156,11 +158,13 @@ fn estimate_block(farm: Farm, at: Size, survey: Survey, rates: [Rates]) -> Stock
   now = census.of_block(block.planted, block.harvests, farm.samples[at], survey.year)
   last_finding = samples.last_finding(farm.samples[at]) else survey.year
 
-  var stand = lots.scaled(survey.lots, then.standing)
+  // The trees that the survey's gone ones stood for are left out of both the stand and the records.
+  var stand = lots.scaled(survey.lots, lots.count(survey.lots) + survey.gone.size, then.standing)
+  records = without_gone(block.harvests, survey, then.standing - lots.count(stand), unrecorded_dead)
   spec expanded = stand
   spec same_year = block.harvests.filter(harvest => harvest.year == survey.year)
   spec new_deaths = max(same_year.sum(harvest => harvest.dead) - unrecorded_dead, 0)
-  prove is_within_shares(expanded, survey.lots, block.planted)
+  prove is_within_shares(expanded, survey, block.planted)
   prove unrecorded_dead >= 0
   prove if is_up_to_date(farm, at, survey.year) { same_year.is_empty() }
   for year in survey.year..farm.blocks.season + 1 {
@@ -176,11 +180,11 @@ fn estimate_block(farm: Farm, at: Size, survey: Survey, rates: [Rates]) -> Stock
       lots.total(stand) == max(then.standing - if year > survey.year { new_deaths } else { 0 }, 0)
     }
 
-    harvests = block.harvests.filter(harvest => harvest.year == year)
+    harvests = records.filter(harvest => harvest.year == year)
     cut = harvests.sum(harvest => harvest.cut)
     if cut > 0 and year >= last_finding {
       // Whatever the walks take off was gone by now, so this harvest can't have taken it.
-      to_come = block.harvests.filter(harvest => harvest.year >= year)
+      to_come = records.filter(harvest => harvest.year >= year)
       lots.thin(edit stand, now.standing + to_come.sum(harvest => harvest.cut + harvest.dead))
     }
 
@@ -212,7 +216,7 @@ fn estimate_block(farm: Farm, at: Size, survey: Survey, rates: [Rates]) -> Stock
 
   lots.thin(edit stand, now.standing)
   prove lots.is_part_of(stand, expanded)
-  prove is_within_shares(stand, survey.lots, block.planted)
+  prove is_within_shares(stand, survey, block.planted)
   prove if is_up_to_date(farm, at, survey.year) { stand == expanded }
   Stock {
     lots: stand,
@@ -230,6 +234,41 @@ proof fn years_are_apart(harvests: [Harvest], year: Year) {
     <= harvests.sum(harvest => harvest.dead)
 
   if not harvests.is_empty() { years_are_apart(harvests[..harvests.size - 1], year) }
+}
+
+// The survey's gone trees stood for equal parts of `stood_for` trees. Returns the harvests less
+// each part, which comes out of the earliest years that its tree could be in.
+fn without_gone(
+  harvests: [Harvest],
+  survey: Survey,
+  stood_for: Count,
+  unrecorded_dead: Int,
+) -> List<Harvest> {
+  claim if survey.gone.is_empty() { result == harvests }
+
+  var records = copy harvests
+  by_year = List.filled_by(harvests.size, at => Size(at)).sorted_by(at => harvests[at].year)
+  for done, tree in survey.gone {
+    invariant if done == 0 { records == harvests }
+
+    var left = stood_for * (done + 1) / survey.gone.size - stood_for * done / survey.gone.size
+    for at in by_year {
+      edit record = records[at]
+      if not tree.could_be_recorded_in(record.year) { continue }
+      if tree.status is :cut {
+        taken = min(left, record.cut)
+        record.cut -= taken
+        left -= taken
+      } else {
+        already_dead = if record.year == survey.year { unrecorded_dead } else { 0 }
+        taken = min(left, max(record.dead - already_dead, 0))
+        record.dead -= taken
+        left -= taken
+      }
+    }
+  }
+
+  records
 }
 
 // The records don't say which trees were cut, so this takes the saleable ones first and culls last,
@@ -250,22 +289,30 @@ fn cut_likeliest(edit stand: List<Lot>, trees: Count, farm: Farm) {
 }
 
 // The mix of heights and grades among a block's living trees in one year.
-data Survey { year: Year, lots: List<Lot>, basis: Basis }
+data Survey {
+  year: Year,
+  lots: List<Lot>,        // These leave out the gone trees.
+  gone: List<Tree> = [],  // Those since found cut or dead, each kind in the order found.
+  basis: Basis,
+}
 
 spec fn is_survey_of(survey: Survey, at: Int, block: Block, trees: [Tree]) -> Bool {
   if survey.basis is :measured(_) { return tallies(survey, at, trees) }
   (every tree in trees { tree.measurements.is_empty() })
     and survey.year == block.year
+    and survey.gone.is_empty()
     and every lot in survey.lots { lot.block == at and lot.height == block.planted_height }
 }
 
-// The lots count the trees of each grade and height in the latest year of measurements.
+// The lots count the trees of each grade and height in the latest year of measurements, apart from
+// those that are gone.
 spec fn tallies(survey: Survey, at: Int, trees: [Tree]) -> Bool {
-  latest = trees.filter_map(tree => tree.measurements.last())
+  latest = trees.filter(tree => tree.status is :alive).filter_map(tree => tree.measurements.last())
   survey.basis is :measured(count)
-    and count == lots.total(survey.lots)
-    and count == latest.count(measurement => measurement.year == survey.year)
-    and count > 0
+    and count == lots.total(survey.lots) + survey.gone.size
+    and lots.total(survey.lots) == latest.count(measurement => measurement.year == survey.year)
+    and survey.gone.size == trees.count(tree => tree.is_gone_since(survey.year))
+    and (any tree in trees { tree.measurements.last()?.year == survey.year })
     and (every lot in survey.lots {
       lot.block == at
         and lot.trees == latest.count(measurement => belongs_in(measurement, lot, survey.year))
@@ -292,9 +339,10 @@ fn survey_all(farm: Farm) -> List<Survey> {
   var by_species = List.filled(farm.blocks.species.size, Map<Grade, Int>())
   for at, block in farm.blocks.all {
     survey = measured[at] else continue
-    for lot in survey.lots {
-      whole_farm.get_or_insert(lot.grade, 0) += lot.trees
-      by_species[block.species].get_or_insert(lot.grade, 0) += lot.trees
+    for tree in farm.samples[at] {
+      measurement = tree.measurement_in(survey.year) else continue
+      whole_farm.increment(measurement.grade)
+      by_species[block.species].increment(measurement.grade)
     }
   }
 
@@ -312,10 +360,14 @@ fn latest_survey(at: Size, trees: [Tree]) -> Survey? {
     every tree in trees { tree.measurements.is_empty() }
   }
 
-  latest = trees.filter_map(tree => tree.measurements.last())
-  year = try latest.map(measurement => measurement.year).max()
+  latest = trees.filter(tree => tree.status is :alive).filter_map(tree => tree.measurements.last())
+  year = try trees.filter_map(tree => tree.measurements.last()?.year).max()
   found = count_alike(at, latest, year)
-  Survey { year, lots: in_order(found), basis: :measured(lots.count(found)) }
+  var gone = trees.filter(tree => tree.is_gone_since(year))
+  gone.sort_by(
+    tree => (tree.status is :cut, tree.status_year, tree.measurements.last()?.year else year)
+  )
+  Survey { year, lots: in_order(found), gone, basis: :measured(lots.count(found) + gone.size) }
 }
 
 // Returns a lot for each grade and height that was measured in this year.

@@ -113,6 +113,34 @@ test "a later walk that measured nothing still counts, and only once" {
   expect stocks_of(rows)[0].summary() == [(0, 6, 500)]
 }
 
+test "the trees that weren't found gone suffer their own losses, whatever was recorded" {
+  (note, harvests) =
+    each(("cut", ""), ("cut", "A,2026,500,"), ("dead", ""), ("dead", "A,2026,,500"))
+  samples = walk("A", 2025, "4") + walk("A", 2025, "5", row: 2) + walk("A", 2027, note, row: 2)
+  expect stocks_of(Rows { samples, harvests }, 10)[0].summary() == [(0, 6, 405)]
+}
+
+test "a harvest takes the stumps that were found first, and none found by its year" {
+  samples = walk("A", 2025, "4 5 5 4") + walk("A", 2026, "- cut - -") + walk("A", 2027, "- - cut -")
+  (harvests, left) = each(("A,2026,250,\nA,2025,250,", 500), ("A,2026,400,", 350))
+  expect stocks_of(Rows { samples, harvests })[0].summary() == [(0, 6, left)]
+}
+
+test "a write-off covers the sample's own dead before those that were found later" {
+  samples = walk("A", 2026, "5 5 6 dead") + walk("A", 2027, "- - dead -")
+  (harvests, left) = each(("A,2026,,250\nA,2027,,250", 500), ("A,2026,,600", 400))
+  expect stocks_of(Rows { samples, harvests })[0].summary() == [(0, 6, left)]
+}
+
+test "a tree that's since been cut still lends its grade" {
+  stocks = stocks_of(Rows {
+    plantings: "A,Fir,2020,9,\nB,Fir,2027,100,1",
+    samples: walk("A", 2026, "6 6:gap") + walk("A", 2027, "cut -"),
+  })
+
+  expect stocks[1].summary() == [(0, 1, 50), (1, 1, 50)]
+}
+
 test "a block that was never measured grows from planting, with borrowed grades" {
   stocks = stocks_of(Rows {
     plantings: "A,Fir,2020,9,\nB,Pine,2020,9,\nC,Fir,2025,100,1.5\nD,Spruce,2026,100,",
