@@ -1140,3 +1140,37 @@ test "a harvest or a write-off first takes the trees that were found gone" with 
   asking = "Lot,Fir,6-7 ft,Premium,50,,,\nLot,Pine,6-7 ft,Premium,50,,,"
   expect_report(rows, expected, asking, "--min-trees 50")
 }
+
+test "one row's stumps don't empty a block" with scenarios {
+  rows = Rows {
+    plantings: "A,Fir,2020,100,1\nB,Fir,2020,500,1",
+    harvests: "A,2026,10,0",
+    samples: walk("A", 2025, "5.5 ".repeat(90))
+      + walk("A", 2026, "6.5 ".repeat(10), row: 2)
+      + walk("A", 2027, "cut ".repeat(10), row: 2)
+      + walk("B", 2024, "3.5 3.5 3.5")
+      + walk("B", 2026, "6 6 6", row: 2)
+      + walk("B", 2027, "cut cut cut", row: 2),
+    orders: "Mart,Fir,7-8 ft,Premium,50,,",
+  }
+
+  expect_report(rows, """
+    Seasons that run short: none
+    Unsold trees grow on, and later seasons count on them.
+
+    SEASON 2027: every order is covered
+    Species  Size    Premium  No. 1  Saleable  Ordered  Short  Unsold
+    Fir      6-7 ft      250      -       250        -      -     250  250 on assumed growth
+    Fir      7-8 ft       90      -        90       50      -      40  90 on assumed growth
+
+    ESTIMATED STOCK IN 2027
+    Block  Species  Planted  Cut  Known dead  Standing  Saleable  Height  Based on
+    A      Fir          100   10           -        90        90    7.50  90 trees in 2025
+    B      Fir          500    3           -       250       250    6.50  3 trees in 2024
+
+    YEARLY GROWTH AND LOSSES
+    Block  Growth  Source    Loss  Source
+    A        1.00  assumed  0.00%  own, 10 trees
+    B        1.00  assumed  0.00%  borrowed from Fir, 13 trees
+    """)
+}
