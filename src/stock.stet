@@ -38,6 +38,11 @@ pub fn estimate(farm: Farm, rates: [Rates]) -> List<Stock> {
     every at, stock in result { follows_samples(stock, farm, at, rates) }
   }
 
+  // While any measured tree is left, a block is based on the latest year that measured one.
+  claim if succeeds {
+    every at, stock in result { is_latest_with_living(stock.surveyed, farm.samples[at]) }
+  }
+
   // No tree stands for measured trees that have all been found cut or dead since.
   claim if succeeds {
     every at, stock in result {
@@ -79,6 +84,16 @@ spec fn takes_deaths_off_once(stock: Stock, block: Block, trees: [Tree], season:
   earlier = block.harvests.filter(harvest => harvest.year < season)
   before = census.of_block(block.planted, earlier, trees, season)
   lots.total(stock.lots) == min(before.standing, max(block.planted - stock.known_dead, 0))
+}
+
+spec fn is_latest_with_living(year: Year, trees: [Tree]) -> Bool {
+  every tree in trees {
+    if tree.status is :alive and tree.measurements.last() is some(last) {
+      last.year <= year and any other in trees {
+        other.status is :alive and other.measurements.last()?.year == year
+      }
+    }
+  }
 }
 
 // A measured block's trees are all like one that was measured then and hasn't been found gone.

@@ -417,6 +417,21 @@ test "more trees cut in the first season lower the stock by just that many" (
   }
 }
 
+test "a block rests on the last year that measured a tree still standing, and keeps those trees" (
+  trees: List<RowTree>,
+  unrecorded: u16,
+) {
+  stock = stocks_of(DrawnBlock { trees, records: [(0, 0); 5], unrecorded }.rows())[0]
+  for year in reverse 2024..2028 {
+    measured = trees.filter(tree => tree.is_measured_in(year))
+    living = measured.count(tree => tree.found is :alive)
+    if living == 0 { continue }
+    expect stock.surveyed == year and stock.basis == :measured(measured.size)
+    expect lots.count(stock.lots) >= living
+    break
+  }
+}
+
 // It was measured in 2025. If it's gone, it was found so in 2026 or 2027, and may be in the
 // records.
 data MeasuredTree { height: Tall, has_gap: Bool, found: Status, is_late: Bool, is_recorded: Bool }
