@@ -57,10 +57,12 @@ Records that would mislead are mistakes too:
   together may exceed Planted, since a cleared dead tree may be recorded as cut.
 
 Stock:
-- Heights and grades come from the trees measured in the block's latest year of measurements,
-  however few. The report says how many.
+- A block's latest measurements are all those of the latest year that measured a tree not since found
+  cut or dead. If there's no such tree, they're those of the last year that measured any.
+- Heights and grades come from the latest measurements, however few. The report says how many.
 - The cut and the dead are each the larger of what's known and the sample's share of the planting.
   Shares come from the rows walked in that year or since, where a skipped tree keeps its last status.
+  A tree that was first measured after that year counts as alive in it.
 - A harvest in the year that stumps were found, or later, comes off on top of their share. Stumps
   found after it may be its own, so the cut is the largest total that any year's stumps give.
 - Trees that were measured alive count even so, as far as rule 1 allows, less any cut since the last

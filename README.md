@@ -121,9 +121,10 @@ harvests.csv doesn't say which trees you cut. A harvest is taken from the trees 
 its year, tallest first, and then from the tallest of the others, with culls last. That's a guess
 until you measure the block again.
 
-If you later find one of the latest measured trees cut or dead, the trees that it stood for go with
-it. A harvest or write-off that it could be in takes those first, so they come off once. A harvest in
-the year that you found stumps, or later, comes off on top of their share.
+A block's latest measurements are those of the latest year that measured a tree you haven't since
+found cut or dead. When you do find one of that year's trees cut or dead, the trees that it stood for
+go with it. A harvest or write-off that it could be in takes those first, so they come off once. A
+harvest in the year that you found stumps, or later, comes off on top of their share.
 
 A block whose sampled trees are all dead or cut has no stock, and its "Based on" reads
 `no sampled tree is left`. If trees do stand there, sample another row.

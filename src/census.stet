@@ -53,7 +53,7 @@ spec fn is_apart_from(years: Set<Year>, tree: Tree) -> Bool {
   }
 }
 
-// `surveyed` is the last year in which trees were measured.
+// `surveyed` is the year of the block's latest measurements.
 pub fn of_block(planted: Count, harvests: [Harvest], trees: [Tree], surveyed: Year) -> Census {
   claim result.standing <= ceiling(planted, harvests, trees)
   claim result.standing <= max(planted - result.known_cut - result.known_dead, 0)
@@ -82,7 +82,7 @@ pub fn of_block(planted: Count, harvests: [Harvest], trees: [Tree], surveyed: Ye
   likely_cut = max(known_cut, shown_by_stumps(sample, harvests, planted))
   prove if known_cut == 0 { likely_cut == 0 }
   likely_dead = max(known_dead, expand(sample.count(tree => tree.status is :dead), sample, planted))
-  seen_alive = sample.count(tree => tree.status is :alive and tree.status_year == surveyed)
+  seen_alive = sample.count(tree => tree.status is :alive and tree.status_year >= surveyed)
 
   // Any harvest that no walk has followed may have taken the trees that were seen alive.
   cut_unseen = cut_since(harvests, samples.last_finding(trees) else surveyed)

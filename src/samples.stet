@@ -39,8 +39,8 @@ pub fn Tree.could_be_recorded_in(self, year: Year) -> Bool {
   @measurements.all(measurement => measurement.year <= year)
 }
 
-// Forgets that the tree was found dead or cut after `year`, which is no earlier than its last
-// measurement. Returns none if nothing was known of it by then.
+// Forgets that the tree was found dead or cut after `year`, and returns none if that's all that's
+// known of it. A later measurement is kept, since it shows that the tree was alive in `year`.
 pub fn Tree.as_of(self, year: Year) -> Tree? {
   if @status_year <= year { return self }
   Tree { ..self, status: :alive, status_year: (try @measurements.last()).year }

@@ -328,6 +328,7 @@ spec fn tallies(survey: Survey, at: Int, trees: [Tree]) -> Bool {
     and lots.total(survey.lots) == latest.count(measurement => measurement.year == survey.year)
     and survey.gone.size == trees.count(tree => tree.is_gone_since(survey.year))
     and (any tree in trees { tree.measurements.last()?.year == survey.year })
+    and is_latest_with_living(survey.year, trees)
     and (every lot in survey.lots {
       lot.block == at
         and lot.trees == latest.count(measurement => belongs_in(measurement, lot, survey.year))
@@ -368,6 +369,7 @@ fn survey_all(farm: Farm) -> List<Survey> {
   })
 }
 
+// Surveys the latest year that measured a tree that's still standing, or else any tree.
 fn latest_survey(at: Size, trees: [Tree]) -> Survey? {
   claim if result is some(survey) {
     tallies(survey, at, trees)
@@ -376,7 +378,8 @@ fn latest_survey(at: Size, trees: [Tree]) -> Survey? {
   }
 
   latest = trees.filter(tree => tree.status is :alive).filter_map(tree => tree.measurements.last())
-  year = try trees.filter_map(tree => tree.measurements.last()?.year).max()
+  last_measured = try trees.filter_map(tree => tree.measurements.last()?.year).max()
+  year = latest.map(measurement => measurement.year).max() else last_measured
   found = count_alike(at, latest, year)
   var gone = trees.filter(tree => tree.is_gone_since(year))
   gone.sort_by(

@@ -141,6 +141,29 @@ test "a tree that's since been cut still lends its grade" {
   expect stocks[1].summary() == [(0, 1, 50), (1, 1, 50)]
 }
 
+test "once a year's trees are all gone, the year before sets heights, grades and what's lent" {
+  samples = walk("A", 2025, "4 5:gap") + walk("A", 2026, "- 6:fork") + walk("A", 2027, "- cut")
+  rows = Rows { plantings: "A,Fir,2020,1000,\nB,Fir,2027,100,1", samples, harvests: "A,2026,500," }
+  stocks = stocks_of(rows)
+  expect stocks[0].summary() == [(0, 6, 500)] and stocks[0].basis == :measured(2)
+  expect stocks[1].summary() == [(0, 1, 50), (1, 1, 50)]
+
+  // The stump was measured in 2026, so it wasn't cut in 2025.
+  expect stocks_of(Rows { ..rows, harvests: "A,2025,100," })[0].summary() == [(0, 6, 400)]
+}
+
+test "a row that was first measured after the latest measurements was standing then" {
+  rows = Rows {
+    plantings: "A,Fir,2020,100,",
+    samples: walk("A", 2025, "4 dead")
+      + walk("A", 2026, "6 6", row: 2)
+      + walk("A", 2027, "cut cut", row: 2),
+  }
+
+  expect stocks_of(Rows { ..rows, harvests: "A,2026,50," })[0].summary() == [(0, 6, 25)]
+  expect stocks_of(Rows { ..rows, harvests: "A,2024,90,\nA,2026,2," })[0].summary() == [(0, 6, 1)]
+}
+
 test "a block that was never measured grows from planting, with borrowed grades" {
   stocks = stocks_of(Rows {
     plantings: "A,Fir,2020,9,\nB,Pine,2020,9,\nC,Fir,2025,100,1.5\nD,Spruce,2026,100,",
