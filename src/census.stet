@@ -156,6 +156,8 @@ fn shown_by_stumps(sample: [Tree], harvests: [Harvest], planted: Count) -> Int {
 }
 
 fn cut_since(harvests: [Harvest], year: Year) -> Int {
+  claim 0 <= result <= harvests.sum(harvest => harvest.cut)
+
   harvests.filter(harvest => harvest.year >= year).sum(harvest => harvest.cut)
 }
 

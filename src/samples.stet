@@ -27,11 +27,6 @@ pub fn Tree.measurement_in(self, year: Year) -> Measurement? {
   @measurements.first_where(measurement => measurement.year == year)
 }
 
-// It was measured in this year, and a later walk found it cut or dead.
-pub fn Tree.is_gone_since(self, year: Year) -> Bool {
-  @status is not :alive and @status_year > year and @measurement_in(year) is not none
-}
-
 // Whether this cut or dead tree could be in a year's harvest record, which follows that year's
 // samples. A stump was cut before it was found, but a dead tree may be written off long afterward.
 pub fn Tree.could_be_recorded_in(self, year: Year) -> Bool {

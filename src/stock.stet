@@ -59,7 +59,12 @@ pub fn estimate(farm: Farm, rates: [Rates]) -> List<Stock> {
 
   surveys = survey_all(farm)
   var stocks = List<Stock>()
-  for at in 0..farm.blocks.all.size { stocks.push(estimate_block(farm, at, surveys[at], rates)) }
+  for at in 0..farm.blocks.all.size {
+    stock = estimate_block(farm, at, surveys[at], rates)
+    proof lots_are_of_living(stock, surveys[at], farm, at, rates)
+    stocks.push(stock)
+  }
+
   stocks
 }
 
@@ -127,6 +132,18 @@ spec fn expands(stock: Stock, survey: Survey, farm: Farm, at: Int, rates: [Rates
     and if is_up_to_date(farm, at, survey.year) { is_in_proportion(stock.lots, survey.lots) }
 }
 
+// A lot with any stock has a share of the survey, whose lots count only the living.
+proof fn lots_are_of_living(stock: Stock, survey: Survey, farm: Farm, at: Size, rates: [Rates]) {
+  require at < farm.blocks.all.size, at < farm.samples.size
+  require is_survey_of(survey, at, farm.blocks.all[at], farm.samples[at])
+  require expands(stock, survey, farm, at, rates)
+  claim stands_for_living(stock, farm.samples[at], rates, farm.blocks.season)
+
+  prove every place, lot in survey.lots {
+    if stock.lots[place].trees > 0 { lot.trees > 0 }
+  }
+}
+
 // These are the sampled lots, with the same grades, after some years of growth.
 spec fn has_grown(stand: [Lot], sampled: [Lot], rates: [Rates], years: Int) -> Bool {
   stand.size == sampled.size and every at, lot in sampled {
@@ -179,6 +196,9 @@ fn estimate_block(farm: Farm, at: Size, survey: Survey, rates: [Rates]) -> Stock
   spec expanded = stand
   spec same_year = block.harvests.filter(harvest => harvest.year == survey.year)
   spec new_deaths = max(same_year.sum(harvest => harvest.dead) - unrecorded_dead, 0)
+  spec is_only_written_off = survey.year == farm.blocks.season
+    and survey.gone.is_empty()
+    and same_year.sum(harvest => harvest.cut) == 0
   prove is_within_shares(expanded, survey, block.planted)
   prove unrecorded_dead >= 0
   prove if is_up_to_date(farm, at, survey.year) { same_year.is_empty() }
@@ -191,7 +211,7 @@ fn estimate_block(farm: Farm, at: Size, survey: Survey, rates: [Rates]) -> Stock
       max(min(year, farm.blocks.season) - survey.year, 0),
     )
     invariant if is_up_to_date(farm, at, survey.year) { stand == expanded }
-    invariant if survey.year == farm.blocks.season and same_year.sum(harvest => harvest.cut) == 0 {
+    invariant if is_only_written_off {
       lots.total(stand) == max(then.standing - if year > survey.year { new_deaths } else { 0 }, 0)
     }
 
@@ -216,14 +236,14 @@ fn estimate_block(farm: Farm, at: Size, survey: Survey, rates: [Rates]) -> Stock
   }
 
   prove if is_up_to_date(farm, at, survey.year) { harvests_then == block.harvests }
+  spec is_last_walk = every tree in farm.samples[at] { tree.status_year <= survey.year }
+  prove if is_last_walk { trees_then == farm.samples[at] }
   prove if is_up_to_date(farm, at, survey.year) { now == then }
 
   // In an uncut block, the records since the survey lower its census only through the ceiling.
   prove same_year.sum(harvest => harvest.cut) <= now.known_cut
   prove harvests_then.sum(harvest => harvest.cut) <= now.known_cut
   proof years_are_apart(block.harvests, survey.year)
-  spec is_last_walk = every tree in farm.samples[at] { tree.status_year <= survey.year }
-  prove if is_last_walk { trees_then == farm.samples[at] }
   prove if is_last_walk and now.known_cut == 0 { then.known_cut == 0 }
   prove if is_last_walk and now.known_cut == 0 {
     now.standing >= min(then.standing, block.planted - now.known_dead)
@@ -326,9 +346,11 @@ spec fn tallies(survey: Survey, at: Int, trees: [Tree]) -> Bool {
   survey.basis is :measured(count)
     and count == lots.total(survey.lots) + survey.gone.size
     and lots.total(survey.lots) == latest.count(measurement => measurement.year == survey.year)
-    and survey.gone.size == trees.count(tree => tree.is_gone_since(survey.year))
+    and survey.gone.size == trees.count(tree => is_found_gone_since(tree, survey.year))
     and (any tree in trees { tree.measurements.last()?.year == survey.year })
     and is_latest_with_living(survey.year, trees)
+    and (not latest.is_empty()
+      or every tree in trees { (tree.measurements.last()?.year else 0) <= survey.year })
     and (every lot in survey.lots {
       lot.block == at
         and lot.trees == latest.count(measurement => belongs_in(measurement, lot, survey.year))
@@ -337,6 +359,12 @@ spec fn tallies(survey: Survey, at: Int, trees: [Tree]) -> Bool {
       measurement.year < survey.year
         or any lot in survey.lots { belongs_in(measurement, lot, survey.year) }
     }
+}
+
+spec fn is_found_gone_since(tree: Tree, year: Year) -> Bool {
+  tree.status is not :alive and any measurement in tree.measurements {
+    measurement.year == year and year < tree.status_year
+  }
 }
 
 spec fn belongs_in(measurement: Measurement, lot: Lot, year: Int) -> Bool {
@@ -380,12 +408,34 @@ fn latest_survey(at: Size, trees: [Tree]) -> Survey? {
   latest = trees.filter(tree => tree.status is :alive).filter_map(tree => tree.measurements.last())
   last_measured = try trees.filter_map(tree => tree.measurements.last()?.year).max()
   year = latest.map(measurement => measurement.year).max() else last_measured
-  found = count_alike(at, latest, year)
-  var gone = trees.filter(tree => tree.is_gone_since(year))
-  gone.sort_by(
+  prove every measurement in latest { measurement.year <= year }
+  prove every tree in trees {
+    if tree.status is :alive and tree.measurements.last() is some(last) { latest.has(last) }
+  }
+
+  prove is_latest_with_living(year, trees)
+
+  found = in_order(count_alike(at, latest, year))
+  prove every measurement in latest {
+    measurement.year < year or any lot in found { belongs_in(measurement, lot, year) }
+  }
+
+  gone = gone_since(trees, year)
+  Survey { year, lots: found, gone, basis: :measured(lots.count(found) + gone.size) }
+}
+
+// Returns the trees that were measured in this year, and that a later walk found cut or dead.
+fn gone_since(trees: [Tree], year: Year) -> List<Tree> {
+  claim result.size == trees.count(tree => is_found_gone_since(tree, year))
+
+  gone = trees.filter(
+    tree => tree.status is not :alive
+      and tree.status_year > year
+      and tree.measurement_in(year) is not none
+  )
+  gone.sorted_by(
     tree => (tree.status is :cut, tree.status_year, tree.measurements.last()?.year else year)
   )
-  Survey { year, lots: in_order(found), gone, basis: :measured(lots.count(found) + gone.size) }
 }
 
 // Returns a lot for each grade and height that was measured in this year.
