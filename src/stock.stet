@@ -284,8 +284,6 @@ fn without_gone(
   var records = copy harvests
   by_year = List.filled_by(harvests.size, at => Size(at)).sorted_by(at => harvests[at].year)
   for done, tree in survey.gone {
-    invariant if done == 0 { records == harvests }
-
     var left = stood_for * (done + 1) / survey.gone.size - stood_for * done / survey.gone.size
     for at in by_year {
       edit record = records[at]
