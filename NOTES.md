@@ -60,7 +60,7 @@ Stock:
 - A block's latest measurements are all those of the latest year that measured a tree not since found
   cut or dead. If there's no such tree, they're those of the last year that measured any.
 - Heights and grades come from the latest measurements, however few. The report says how many.
-- The cut and the dead are each the larger of what's known and the sample's share of the planting.
+- The cut and the dead are each at least what's known, and at least the sample's share of the planting.
   Shares come from the rows walked in that year or since, where a skipped tree keeps its last status.
   A tree that was first measured after that year counts as alive in it.
 - A harvest in the year that stumps were found, or later, comes off on top of their share. Stumps
@@ -69,6 +69,7 @@ Stock:
   finding. That's the last walk that measured a tree, or found a new stump or dead tree.
 - If the shares leave fewer trees than the years since the sample do, the difference comes off
   evenly. It does so just before any cut since the last finding, or else in the first season.
+  Yearly losses go on from there.
 - A sampled stump or dead tree adds to the known ones just when it can't be among those in
   harvests.csv. It can't be in a year before it was last measured, or in one whose trees are all
   accounted for. Nor can a stump be in the year that it was found, or a later one.
@@ -83,8 +84,10 @@ Stock:
 - Each year since the sample loses the larger of its recorded and its expected deaths, but the first
   season loses both.
 - A write-off in the year of the latest measurements first covers the dead that the samples already
-  took off beyond earlier years' write-offs, and only the rest are that year's recorded deaths. The
-  samples take off less than their share if it would leave no room for the trees measured alive.
+  took off beyond earlier years' write-offs, and then any trees that were found dead later. Only the
+  rest are that year's recorded deaths.
+- The samples take off less than their share of the dead if it would leave no room for the trees
+  measured alive.
 - A block that was never measured grows from its planting height, or from 0 if that's blank. It gets
   the mix of grades of its species, or else of the farm.
 - A block whose sampled trees are all dead or cut has no stock, and its "Based on" says so.

@@ -13,7 +13,7 @@ the rates that it used. Here is part of it:
     ...
     SEASON 2030: 252 trees short
     Species      Size     Premium  No. 1  No. 2  Saleable  Ordered  Short  Unsold
-    Fraser fir   6-7 ft       215     53     53       321      250      -      71  321 on borrowed growth
+    Fraser fir   6-7 ft       217     54     53       324      250      -      74  324 on borrowed growth
     Fraser fir   7-8 ft        98      -      -        98      350    252       -
     ...
     Short order           Species     Size    Grade  Ordered  Short
@@ -129,10 +129,9 @@ harvest in the year that you found stumps, or later, comes off on top of their s
 A block whose sampled trees are all dead or cut has no stock, and its "Based on" reads
 `no sampled tree is left`. If trees do stand there, sample another row.
 
-A death that's both sampled and written off comes off once, if it's written off in the year of the
-block's latest measurements or before. So does that of a tree which was alive in them. Otherwise a
-later year's write-off counts in full, so any deaths in it that those measurements had already found
-come off twice until you measure the block again.
+A death that you'd found by the time of a block's latest measurements comes off once, if it's written
+off in that year or before. If it's written off in a later year, it comes off twice until you measure
+the block again.
 
 These would give a wrong report, so they're refused by file and line, like any other mistake:
 - A walk along a row that skips over half of the trees that its previous walk found alive, or skips
@@ -161,7 +160,11 @@ a block's trees of one height and grade.
 - **Samples.** A measured block's stock has just the grades and heights of its latest measurements,
   plus the growth since. No group has more than its share of the planting, rounded up. If the block
   was measured in the first season and has no harvest line that year, each group is within one tree
-  of its share of the stock. Which trees were cut or lost since the measurements is only tested.
+  of its share of the stock. While any measured tree hasn't been found cut or dead, the latest
+  measurements are those of the last year that measured such a tree.
+- **Stumps and dead trees.** If every tree of one height and grade in a block's latest measurements
+  has been found cut or dead, none of that group is standing. How many go if just some were found so
+  is only tested, and so is that a harvest or write-off doesn't take them off again.
 - **Sold trees.** A tree that's projected as sold never appears in a later season of that outlook.
   Each season starts with just the last one's unsold trees, grown at their block's rate, less its
   losses to within one tree in a group.
@@ -190,6 +193,8 @@ The proofs also leave these to the tests:
 - Reading the files, including which grade each defect has, and matching lines to blocks and trees.
 - Pointing out mistakes by file and line, and refusing just the four kinds of misleading record.
 - That neither Cut nor Known dead counts a tree twice.
+- Which trees a recorded harvest or a past year's losses take, and that N more cut in the first
+  season leave N fewer standing.
 - Which seasons an order or a promise is due in.
 - That editing orders.csv changes neither the stock, the rates nor how losses are rounded. Two rules
   are proved only if that's so: promises still hold once you record them and run again, and a sale

@@ -6,6 +6,7 @@ example="$(dirname "$0")/../example"
 "$PROGRAM" "$example" --from 2027 > out
 grep -qx 'Seasons that run short: 2030, 2031' out
 grep -qx 'SEASON 2030: 252 trees short' out
+grep -q '^Fraser fir  *6-7 ft  *217  *54  *53  *324  *250  *-  *74  324 on borrowed growth$' out
 grep -q '^Creek  *0.92  borrowed from Fraser fir, 36 trees ' out
 
 # Asking only adds the answer to the report.
