@@ -60,11 +60,12 @@ Stock:
 - A block's latest measurements are all those of the latest year that measured a tree not since found
   cut or dead. If there's no such tree, they're those of the last year that measured any.
 - Heights and grades come from the latest measurements, however few. The report says how many.
-- The cut and the dead are each at least what's known, and at least the sample's share of the planting.
-  Shares come from the rows walked in that year or since, where a skipped tree keeps its last status.
-  A tree that was first measured after that year counts as alive in it.
+- The cut and the dead are each the larger of what's known and the sample's share of the planting.
+  Shares come from the rows walked in the year of the latest measurements or since, where a skipped
+  tree keeps its last status. A tree that was first measured after that year counts as alive in it.
 - A harvest in the year that stumps were found, or later, comes off on top of their share. Stumps
-  found after it may be its own, so the cut is the largest total that any year's stumps give.
+  found after it may be its own, so the sample's share of the cut is the largest total that any
+  year's stumps give.
 - Trees that were measured alive count even so, as far as rule 1 allows, less any cut since the last
   finding. That's the last walk that measured a tree, or found a new stump or dead tree.
 - If the shares leave fewer trees than the years since the sample do, the difference comes off
