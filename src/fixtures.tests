@@ -7,6 +7,8 @@ pub data Rows {
   plantings: Text = "A,Fir,2020,1000,1",
   harvests: Text = "",
   samples: Text = "",
+  grades: Text = "Premium,\nNo. 1,gap\nNo. 2,fork\ncull,rot",
+  sizes: Text = "6-7,6,7\n7-8,7,8",
   orders: Text = "",
 }
 
@@ -15,11 +17,13 @@ pub fn Rows.files(self) -> Files {
     plantings: "block,species,year,trees,height\n{@plantings}",
     harvests: "block,year,cut,dead\n{@harvests}",
     samples: "block,year,row,tree,status,height,defects\n{@samples}",
-    grades: "grade,defects\nPremium,\nNo. 1,gap\nNo. 2,fork\ncull,rot",
-    sizes: "size,from,below\n6-7,6,7\n7-8,7,8",
+    grades: "grade,defects\n{@grades}",
+    sizes: "size,from,below\n{@sizes}",
     orders: "buyer,species,size,grade,trees,first,last\n{@orders}",
   }
 }
+
+pub const requests_header = "buyer,species,size,grade,trees,first,last,least"
 
 // The first season is 2027.
 pub fn Rows.farm(self) -> Farm { Farm.read(@files(), 2027) }

@@ -1,19 +1,47 @@
 // These run the real main on a simulated machine. The figures were worked out by hand.
 
 import server/scenarios { CommandResult, run_command, write_file }
-import ./fixtures { Rows, walk }
+import ./fixtures { Rows, requests_header, walk }
 
-fn with_farm(rows: Rows, scene: fn()) {
+// Returns the name and text of each file in the farm's folder.
+fn named_files(rows: Rows) -> List<(Text, Text)> {
   texts = rows.files()
-  files: [(Str, [u8])] = [
-    ("farm/plantings.csv", texts.plantings.bytes),
-    ("farm/harvests.csv", texts.harvests.bytes),
-    ("farm/samples.csv", texts.samples.bytes),
-    ("farm/grades.csv", texts.grades.bytes),
-    ("farm/sizes.csv", texts.sizes.bytes),
-    ("farm/orders.csv", texts.orders.bytes),
+  [
+    ("plantings.csv", texts.plantings),
+    ("harvests.csv", texts.harvests),
+    ("samples.csv", texts.samples),
+    ("grades.csv", texts.grades),
+    ("sizes.csv", texts.sizes),
+    ("orders.csv", texts.orders),
   ]
+}
+
+// Plays a scene on a machine that has these records in the folder farm/.
+fn with_farm(rows: Rows, scene: fn()) {
+  texts = named_files(rows).map(((name, text)) => ("farm/{name}", text))
+  files = texts.map(file => (file.0[..], file.1.bytes))
   scenarios.run(main, autostart: false, files: files, scene)
+}
+
+// Runs the outlook from 2027. `asking` has the rows of a file to pass as --requests.
+fn run_on(rows: Rows, options: Str = "", asking: Str? = none) -> CommandResult {
+  var command = "farm --from 2027 {options}", outcome = CommandResult {}
+  with_farm(rows, () => {
+    if asking is some(lines) {
+      write_file("requests.csv", "{requests_header}\n{lines}")
+      command += " --requests requests.csv"
+    }
+
+    outcome = run_command(command)
+  })
+
+  outcome
+}
+
+fn success(output: Str) -> CommandResult { CommandResult { stdout: "{output}\n" } }
+
+fn refusal(message: Str) -> CommandResult {
+  CommandResult { exit_code: 1, stderr: "treecrop: {message}\n" }
 }
 
 fn small_farm() -> Rows {
@@ -280,42 +308,33 @@ test "a mistake in the records exits with 1, and prints no report" with scenario
   })
 }
 
-fn expect_refusal(rows: Rows, message: Str) {
-  with_farm(rows, () => {
-    expect run_command("farm --from 2027 --seasons 1 --min-trees 5")
-      == CommandResult { exit_code: 1, stderr: "treecrop: {message}\n" }
-  })
-}
-
 test "a partial walk is refused" with scenarios {
   before = walk("A", 2025, "4.5 ".repeat(10)) + walk("A", 2026, "5.5 ".repeat(10))
   (notes, fault) = each(
     ("dead dead dead dead dead dead", "lists no living tree, and skips 4"),
     ("6.5:rot 6.5:rot 6.5:rot 6.5:rot", "skips 6"),
   )
-  expect_refusal(
-    Rows { samples: before + walk("A", 2027, notes) },
-    "samples.csv, line 22: this row's walk {fault} of the 10 found alive in 2026, "
-      + "such as the tree on line {12 + notes.words().count()}; list every tree in the row",
-  )
+  expect run_on(Rows { samples: before + walk("A", 2027, notes) }, "--seasons 1 --min-trees 5")
+    == refusal(
+      "samples.csv, line 22: this row's walk {fault} of the 10 found alive in 2026, "
+        + "such as the tree on line {12 + notes.words().count()}; list every tree in the row"
+    )
 }
 
 test "a wild height is refused" with scenarios {
   samples =
     walk("A", 2026, "5.5 ".repeat(10)) + walk("A", 2027, "6.5 ".repeat(6) + "65 6.5 6.5 6.5")
-  expect_refusal(
-    Rows { samples },
+  expect run_on(Rows { samples }, "--seasons 1 --min-trees 5") == refusal(
     "samples.csv, line 18: 65.00 is over five times this block's median height in 2027, 6.50; "
-      + "correct the height",
+      + "correct the height"
   )
 }
 
 test "more living trees than the harvests leave are refused" with scenarios {
   samples = walk("A", 2026, "5.5 ".repeat(10)) + walk("A", 2027, "6.5 ".repeat(10))
-  expect_refusal(
-    Rows { samples, harvests: "A,2026,990,7" },
+  expect run_on(Rows { samples, harvests: "A,2026,990,7" }, "--seasons 1 --min-trees 5") == refusal(
     `samples.csv, line 15: that makes 4 alive in "A" in 2027, but earlier years' cut and dead `
-      + "leave 3 of the 1000 planted; correct the samples, harvests.csv or plantings.csv",
+      + "leave 3 of the 1000 planted; correct the samples, harvests.csv or plantings.csv"
   )
 }
 
@@ -327,10 +346,9 @@ test "more cut trees than were planted are refused" with scenarios {
       + walk("A", 2025, "6.5 ".repeat(5) + "cut ".repeat(5)),
   }
 
-  expect_refusal(
-    rows,
+  expect run_on(rows, "--seasons 1 --min-trees 5") == refusal(
     `harvests.csv, line 3: "A" has 101 trees cut, of 100 planted, counting 5 stumps in samples.csv `
-      + "that no year's cut accounts for; correct the years or counts of its cuts, or the stumps",
+      + "that no year's cut accounts for; correct the years or counts of its cuts, or the stumps"
   )
 }
 
@@ -378,24 +396,8 @@ test "records at each limit are accepted, and an empty block says why" with scen
   })
 }
 
-type FileNumber = Int where 0 <= it < 6
-
-// Returns the name and text of one of the small farm's files.
-fn small_file(number: FileNumber) -> (Text, Text) {
-  texts = small_farm().files()
-  files: List<(Text, Text)> = [
-    ("plantings.csv", texts.plantings),
-    ("harvests.csv", texts.harvests),
-    ("samples.csv", texts.samples),
-    ("grades.csv", texts.grades),
-    ("sizes.csv", texts.sizes),
-    ("orders.csv", texts.orders),
-  ]
-  files[number]
-}
-
 test "a mistake in any file names that file and its line" with scenarios {
-  (name, text) = small_file(each(0..6))
+  (name, text) = named_files(small_farm())[each(0..6)]
   with_farm(small_farm(), () => {
     write_file("farm/{name}", "{text.trim_end()}\nstray")
     expect run_command("farm --from 2027") == CommandResult {
@@ -416,6 +418,7 @@ test "a file in another encoding is a mistake, and isn't guessed at" with scenar
   })
 }
 
+type FileNumber = Int where 0 <= it < 6
 type NotAscii = u8 where it >= 0x80
 
 test "a stray byte anywhere in any file is pointed out by its line" (
@@ -423,7 +426,7 @@ test "a stray byte anywhere in any file is pointed out by its line" (
   place: Size,
   byte: NotAscii,
 ) with scenarios {
-  (name, text) = small_file(number)
+  (name, text) = named_files(small_farm())[number]
   at = place % (text.size + 1)
   with_farm(small_farm(), () => {
     write_file("farm/{name}", concat([text[..at], [byte], text[at..]]))
@@ -462,8 +465,6 @@ test "the largest numbers that are accepted don't overflow" with scenarios {
   })
 }
 
-const requests_header = "buyer,species,size,grade,trees,first,last,least"
-
 // Returns the walks of 2026 and 2027, for trees that grew by 1 to the heights in the notes.
 fn grown_to(block: Str, notes: Str) -> Text {
   before = notes.replace("5.5", "4.5").replace("6.5", "5.5").replace("7.5", "6.5")
@@ -476,33 +477,33 @@ fn two_heights(standing: Str) -> Rows {
 }
 
 // Expects this answer, after just the report that's printed without requests.
-fn expect_answer(rows: Rows, seasons: Int, asking: Str, answer: Str, options: Str = "") {
-  with_farm(rows, () => {
-    write_file("farm/sizes.csv", "size,from,below\n6-7 ft,6,7\n7-8 ft,7,8")
-    write_file("requests.csv", "{requests_header}\n{asking}")
-    command = "farm --from 2027 --seasons {seasons} --min-trees 5"
-    expect run_command("{command} --requests requests.csv {options}")
-      == CommandResult { stdout: "{run_command(command).stdout}\n{answer}\n" }
-  })
+fn expect_answer(rows: Rows, options: Str, asking: Str, answer: Str, margin: Int = 0) {
+  with_margin = if margin > 0 { "{options} --margin {margin}" } else { "{options}" }
+  expect run_on(rows, with_margin, asking) == success("{run_on(rows, options).stdout}\n{answer}")
 }
 
 test "requests are answered from the top, and earlier promises are protected" with scenarios {
   asking = """
-    Mart,Fir,7-8 ft,No. 1,150,2028,2029,
-    Church,Fir,6-7 ft,No. 1,100,,2028,
-    Club,Fir,6-7 ft,No. 1,10,2029,,
+    Mart,Fir,7-8,No. 1,150,2028,2029,
+    Church,Fir,6-7,No. 1,100,,2028,
+    Club,Fir,6-7,No. 1,10,2029,,
     """
 
-  expect_answer(two_heights("Lot,Fir,7-8 ft,No. 1,300,2028,"), 3, asking, """
-    REQUESTS: 400 promised of 510 asked
-    Orders after 2029 aren't protected.
-    Buyer   Species  Size    Grade  Season  Asked  Promised  Limited by
-    Mart    Fir      7-8 ft  No. 1    2028    150       150  -
-    Mart    Fir      7-8 ft  No. 1    2029    150       150  -
-    Church  Fir      6-7 ft  No. 1    2027    100        50  Mart in 2028
-    Church  Fir      6-7 ft  No. 1    2028    100        50  Mart in 2029
-    Club    Fir      6-7 ft  No. 1    2029     10         -  too few trees
-    """)
+  expect_answer(
+    two_heights("Lot,Fir,7-8,No. 1,300,2028,"),
+    "--seasons 3 --min-trees 5",
+    asking,
+    """
+      REQUESTS: 400 promised of 510 asked
+      Orders after 2029 aren't protected.
+      Buyer   Species  Size  Grade  Season  Asked  Promised  Limited by
+      Mart    Fir      7-8   No. 1    2028    150       150  -
+      Mart    Fir      7-8   No. 1    2029    150       150  -
+      Church  Fir      6-7   No. 1    2027    100        50  Mart in 2028
+      Church  Fir      6-7   No. 1    2028    100        50  Mart in 2029
+      Club    Fir      6-7   No. 1    2029     10         -  too few trees
+      """,
+  )
 }
 
 test "a promise doesn't make a short order shorter" with scenarios {
@@ -510,56 +511,61 @@ test "a promise doesn't make a short order shorter" with scenarios {
     plantings: "A,Fir,2020,1000,1\nP,Pine,2020,200,1",
     samples: grown_to("A", "6.5 ".repeat(4) + "6.5:gap 6.5:rot ".repeat(3))
       + grown_to("P", "6.5 ".repeat(5)),
-    orders: "Hotel,Fir,7-8 ft,Premium,450,2028,2028",
+    orders: "Hotel,Fir,7-8,Premium,450,2028,2028",
   }
 
   asking = """
-    Florist,Fir,6-7 ft,Premium,50,2027,2027,
-    Mart,Fir,6-7 ft,No. 1,400,2027,2027,
-    Mart,Pine,6-7 ft,No. 1,1000000000,2027,2027,
+    Florist,Fir,6-7,Premium,50,2027,2027,
+    Mart,Fir,6-7,No. 1,400,2027,2027,
+    Mart,Pine,6-7,No. 1,1000000000,2027,2027,
     """
 
-  expect_answer(rows, 2, asking, """
+  expect_answer(rows, "--seasons 2 --min-trees 5", asking, """
     REQUESTS: 500 promised of 1,000,000,450 asked
-    Buyer    Species  Size    Grade    Season          Asked  Promised  Limited by
-    Florist  Fir      6-7 ft  Premium    2027             50         -  Hotel in 2028
-    Mart     Fir      6-7 ft  No. 1      2027            400       300  Hotel in 2028
-    Mart     Pine     6-7 ft  No. 1      2027  1,000,000,000       200  too few trees
+    Buyer    Species  Size  Grade    Season          Asked  Promised  Limited by
+    Florist  Fir      6-7   Premium    2027             50         -  Hotel in 2028
+    Mart     Fir      6-7   No. 1      2027            400       300  Hotel in 2028
+    Mart     Pine     6-7   No. 1      2027  1,000,000,000       200  too few trees
     """)
 }
 
 test "a request whose least isn't met is told how many are spare" with scenarios {
   asking = """
-    Truck,Fir,6-7 ft,No. 1,400,,,250
-    Van,Fir,6-7 ft,No. 1,250,2027,2027,200
-    Cart,Fir,6-7 ft,No. 1,20,2027,2027,10
+    Truck,Fir,6-7,No. 1,400,,,250
+    Van,Fir,6-7,No. 1,250,2027,2027,200
+    Cart,Fir,6-7,No. 1,20,2027,2027,10
     """
 
-  expect_answer(two_heights("Lot,Fir,7-8 ft,No. 1,300,2028,2028"), 2, asking, """
-    REQUESTS: 600 promised of 1,070 asked
-    Buyer  Species  Size    Grade  Season  Asked  Promised  Limited by
-    Truck  Fir      6-7 ft  No. 1    2027    400         -  only 200 to spare
-    Truck  Fir      6-7 ft  No. 1    2028    400       400  -
-    Van    Fir      6-7 ft  No. 1    2027    250       200  Lot in 2028
-    Cart   Fir      6-7 ft  No. 1    2027     20         -  Lot in 2028
-    """)
+  expect_answer(
+    two_heights("Lot,Fir,7-8,No. 1,300,2028,2028"),
+    "--seasons 2 --min-trees 5",
+    asking,
+    """
+      REQUESTS: 600 promised of 1,070 asked
+      Buyer  Species  Size  Grade  Season  Asked  Promised  Limited by
+      Truck  Fir      6-7   No. 1    2027    400         -  only 200 to spare
+      Truck  Fir      6-7   No. 1    2028    400       400  -
+      Van    Fir      6-7   No. 1    2027    250       200  Lot in 2028
+      Cart   Fir      6-7   No. 1    2027     20         -  Lot in 2028
+      """,
+  )
 }
 
 test "a rounded death doesn't limit a promise of other trees" with scenarios {
   rows = Rows {
     plantings: "A,Fir,2020,21,1",
     samples: grown_to("A", "7.5 ".repeat(11) + "6.5:gap ".repeat(9) + "dead"),
-    orders: "Shop,Fir,7-8 ft,No. 1,1,2027,2027\nLot,Fir,7-8 ft,No. 1,9,2028,2028",
+    orders: "Shop,Fir,7-8,No. 1,1,2027,2027\nLot,Fir,7-8,No. 1,9,2028,2028",
   }
 
   expect_answer(
     rows,
-    2,
-    "Mart,Fir,7-8 ft,No. 1,20,2027,2027,",
+    "--seasons 2 --min-trees 5",
+    "Mart,Fir,7-8,No. 1,20,2027,2027,",
     """
       REQUESTS: 10 promised of 20 asked
-      Buyer  Species  Size    Grade  Season  Asked  Promised  Limited by
-      Mart   Fir      7-8 ft  No. 1    2027     20        10  too few trees
+      Buyer  Species  Size  Grade  Season  Asked  Promised  Limited by
+      Mart   Fir      7-8   No. 1    2027     20        10  too few trees
       """,
   )
 }
@@ -574,8 +580,8 @@ test "the answer warns only of orders for trees after the last season" with scen
   )
   warning = if warns { "Orders after 2028 aren't protected.\n" } else { "" }
   expect_answer(
-    two_heights("Lot,Fir,7-8 ft,No. 1,{order}"),
-    2,
+    two_heights("Lot,Fir,7-8,No. 1,{order}"),
+    "--seasons 2 --min-trees 5",
     "",
     "REQUESTS: 0 promised of 0 asked\n{warning}"
       + "Buyer  Species  Size  Grade  Season  Asked  Promised  Limited by",
@@ -598,40 +604,40 @@ test "a mistake in the requests exits with 1, and a missing file with 2" with sc
 }
 
 test "a margin holds trees back, and is rounded up" with scenarios {
-  asking = "Mart,Fir,6-7 ft,No. 1,600,,,\nClub,Fir,6-7 ft,No. 1,5,2027,2027,"
+  asking = "Mart,Fir,6-7,No. 1,600,,,\nClub,Fir,6-7,No. 1,5,2027,2027,"
   expect_answer(
-    two_heights("Lot,Fir,7-8 ft,No. 1,301,2028,2028"),
-    2,
+    two_heights("Lot,Fir,7-8,No. 1,301,2028,2028"),
+    "--seasons 2 --min-trees 5",
     asking,
     """
       REQUESTS: 531 promised of 1,205 asked, with a margin of 20%
-      Buyer  Species  Size    Grade  Season  Asked  Promised  Limited by
-      Mart   Fir      6-7 ft  No. 1    2027    600       115  margin
-      Mart   Fir      6-7 ft  No. 1    2028    600       416  margin
-      Club   Fir      6-7 ft  No. 1    2027      5         -  margin
+      Buyer  Species  Size  Grade  Season  Asked  Promised  Limited by
+      Mart   Fir      6-7   No. 1    2027    600       115  margin
+      Mart   Fir      6-7   No. 1    2028    600       416  margin
+      Club   Fir      6-7   No. 1    2027      5         -  margin
       """,
-    "--margin 20",
+    margin: 20,
   )
 }
 
 test "a promise has to pass without the margin as well as with it" with scenarios {
   rows = Rows {
     samples: grown_to("A", "6.5 ".repeat(4) + "6.5:gap ".repeat(2) + "7.5 ".repeat(4)),
-    orders: "Lot,Fir,6-7 ft,No. 1,150,2027,2027\nHotel,Fir,7-8 ft,No. 1,450,2028,2028",
+    orders: "Lot,Fir,6-7,No. 1,150,2027,2027\nHotel,Fir,7-8,No. 1,450,2028,2028",
   }
 
-  asking = "Mart,Fir,6-7 ft,No. 1,100,2027,2027,\nClub,Fir,7-8 ft,No. 1,300,2027,2027,"
+  asking = "Mart,Fir,6-7,No. 1,100,2027,2027,\nClub,Fir,7-8,No. 1,300,2027,2027,"
   expect_answer(
     rows,
-    2,
+    "--seasons 2 --min-trees 5",
     asking,
     """
       REQUESTS: 266 promised of 400 asked, with a margin of 50%
-      Buyer  Species  Size    Grade  Season  Asked  Promised  Limited by
-      Mart   Fir      6-7 ft  No. 1    2027    100         -  Hotel in 2028
-      Club   Fir      7-8 ft  No. 1    2027    300       266  margin
+      Buyer  Species  Size  Grade  Season  Asked  Promised  Limited by
+      Mart   Fir      6-7   No. 1    2027    100         -  Hotel in 2028
+      Club   Fir      7-8   No. 1    2027    300       266  margin
       """,
-    "--margin 50",
+    margin: 50,
   )
 }
 
@@ -666,17 +672,17 @@ test "a promise is labeled with its own trees on borrowed growth" with scenarios
   rows = Rows {
     plantings: "A,Fir,2020,1000,1\nYoung,Fir,2027,500,5",
     samples: grown_to("A", "5.5 ".repeat(9) + "dead"),
-    orders: "Lot,Fir,6-7 ft,No. 1,700,2028,2028",
+    orders: "Lot,Fir,6-7,No. 1,700,2028,2028",
   }
 
   expect_answer(
     rows,
-    2,
-    "Mart,Fir,6-7 ft,No. 1,1000,2028,,",
+    "--seasons 2 --min-trees 5",
+    "Mart,Fir,6-7,No. 1,1000,2028,,",
     """
       REQUESTS: 560 promised of 1,000 asked
-      Buyer  Species  Size    Grade  Season  Asked  Promised  Limited by
-      Mart   Fir      6-7 ft  No. 1    2028  1,000       560  too few trees  450 on borrowed growth
+      Buyer  Species  Size  Grade  Season  Asked  Promised  Limited by
+      Mart   Fir      6-7   No. 1    2028  1,000       560  too few trees  450 on borrowed growth
       """,
   )
 }
@@ -684,18 +690,18 @@ test "a promise is labeled with its own trees on borrowed growth" with scenarios
 // Mart would get 400 of A's 500 trees, but Club's promise leaves it only 250 of them.
 test "labels count a promise's trees once all are made, with no margin" with scenarios {
   rows = Rows { ..two_heights(""), plantings: "A,Fir,2020,1000,1\nYoung,Fir,2027,500,6" }
-  asking = "Mart,Fir,7-8 ft,No. 1,400,2028,,\nClub,Fir,6-7 ft,No. 1,250,,2027,"
+  asking = "Mart,Fir,7-8,No. 1,400,2028,,\nClub,Fir,6-7,No. 1,250,,2027,"
   expect_answer(
     rows,
-    2,
+    "--seasons 2 --min-trees 5",
     asking,
     """
       REQUESTS: 650 promised of 650 asked, with a margin of 10%
-      Buyer  Species  Size    Grade  Season  Asked  Promised  Limited by
-      Mart   Fir      7-8 ft  No. 1    2028    400       400  -           150 on borrowed growth
-      Club   Fir      6-7 ft  No. 1    2027    250       250  -
+      Buyer  Species  Size  Grade  Season  Asked  Promised  Limited by
+      Mart   Fir      7-8   No. 1    2028    400       400  -           150 on borrowed growth
+      Club   Fir      6-7   No. 1    2027    250       250  -
       """,
-    "--margin 10",
+    margin: 10,
   )
 }
 
@@ -747,12 +753,9 @@ test "the stock table is rounded, and the seasons aren't" with scenarios {
   })
 }
 
-// Expects this stock table in the report.
-fn expect_rounded(rows: Rows, step: Int, stock_table: Str) {
-  with_farm(rows, () => {
-    stdout = run_command("farm --from 2027 --seasons 1 --min-trees 5 --round {step}").stdout
-    expect stdout.contains("\n\n{stock_table}\n\n")
-  })
+fn stock_section(outcome: CommandResult) -> Text {
+  outcome.stdout.split_text("\n\n").first_where(section => section.starts_with("ESTIMATED STOCK"))
+    else panic("there's a stock table")
 }
 
 test "the figures from the records stay exact" with scenarios {
@@ -762,13 +765,13 @@ test "the figures from the records stay exact" with scenarios {
     samples: one_in_eight_dead("").samples + grown_to("B", "7.5 7.5 7.5 7.5 6.5:rot dead"),
   }
 
-  expect_rounded(rows, 100, """
+  expect stock_section(run_on(rows, "--seasons 1 --min-trees 5 --round 100")) == """
     ESTIMATED STOCK IN 2027, rounded to 100 trees
     Block  Species  Planted  Cut  Known dead  Standing  Saleable  Height  Based on
     A      Fir        2,437  318           1     1,800       800    5.93  7 trees in 2027
     B      Pine       1,263    -          48     1,100       800    7.30  5 trees in 2027
     Young  Fir        1,815    -           -     1,600         -    2.00  unmeasured, grades from Fir
-    """)
+    """
 }
 
 test "a figure that rounds to zero is a dash, and its block keeps its height" with scenarios {
@@ -779,20 +782,21 @@ test "a figure that rounds to zero is a dash, and its block keeps its height" wi
       + grown_to("Yard", "7.5 ".repeat(5)),
   }
 
-  expect_rounded(rows, 50, """
+  expect stock_section(run_on(rows, "--seasons 1 --min-trees 5 --round 50")) == """
     ESTIMATED STOCK IN 2027, rounded to 50 trees
     Block  Species  Planted  Cut  Known dead  Standing  Saleable  Height  Based on
     A      Fir          130    -           1       100         -    4.78  7 trees in 2027
     Yard   Fir           24    -           -         -         -    7.50  5 trees in 2027
-    """)
+    """
 }
 
 test "the heading writes a thousand with a comma" with scenarios {
-  expect_rounded(Rows { ..one_in_eight_dead(""), plantings: "A,Fir,2020,20000,1" }, 1000, """
+  rows = Rows { ..one_in_eight_dead(""), plantings: "A,Fir,2020,20000,1" }
+  expect stock_section(run_on(rows, "--seasons 1 --min-trees 5 --round 1000")) == """
     ESTIMATED STOCK IN 2027, rounded to 1,000 trees
     Block  Species  Planted  Cut  Known dead  Standing  Saleable  Height  Based on
     A      Fir       20,000    -           1    18,000     8,000    5.93  7 trees in 2027
-    """)
+    """
 }
 
 test "rounding shows no more trees than were planted, less the cut and the dead" with scenarios {
@@ -814,7 +818,7 @@ test "rounding shows no more trees than were planted, less the cut and the dead"
   }
 
   // Mixed's 588 saleable trees and Room's 981 have room to go up.
-  expect_rounded(rows, 50, """
+  expect stock_section(run_on(rows, "--seasons 1 --min-trees 5 --round 50")) == """
     ESTIMATED STOCK IN 2027, rounded to 50 trees
     Block    Species  Planted  Cut  Known dead  Standing  Saleable  Height  Based on
     Whole    Fir          980    -           -       950       950    6.50  5 trees in 2027
@@ -824,7 +828,7 @@ test "rounding shows no more trees than were planted, less the cut and the dead"
     Room     Fir        1,001    -           1     1,000     1,000    6.50  49 trees in 2027
     Yard     Fir           30    -           -         -         -    6.50  5 trees in 2027
     Cleared  Fir          100  100           1         -         -       -  1 tree in 2026
-    """)
+    """
 }
 
 test "promises are made from the unrounded stock, and shown to the tree" with scenarios {
@@ -912,20 +916,17 @@ test "rounding changes just Standing and Saleable, as a model does" (
   })
 }
 
-// Expects this whole report for 2027. Unless they're learned, growth is 1 and nothing is lost.
-fn expect_report(rows: Rows, expected: Str, asking: Str = "", options: Str = "") {
-  with_farm(rows, () => {
-    write_file("farm/grades.csv", "grade,defects\nPremium,\nNo. 1,gap\ncull,rot")
-    write_file("farm/sizes.csv", "size,from,below\n6-7 ft,6,7\n7-8 ft,7,8")
-    write_file("requests.csv", "{requests_header}\n{asking}")
-    var command = "farm --from 2027 --seasons 1 --assume-growth 1 --assume-loss 0 {options}"
-    if not asking.is_empty() { command += " --requests requests.csv" }
-    expect run_command(command) == CommandResult { stdout: "{expected}\n" }
-  })
+// It sells two grades, and its sizes are named in feet.
+fn two_grade_farm() -> Rows {
+  Rows { grades: "Premium,\nNo. 1,gap\ncull,rot", sizes: "6-7 ft,6,7\n7-8 ft,7,8" }
 }
+
+// Unless they're learned, growth is 1 and nothing is lost.
+const one_plain_season = "--seasons 1 --assume-growth 1 --assume-loss 0"
 
 test "harvesting sampled trees doesn't raise the loss rate" with scenarios {
   rows = Rows {
+    ..two_grade_farm(),
     plantings: "A,Fir,2019,1000,1\nB,Fir,2022,2000,1",
     harvests: "A,2026,900,0",
     samples: walk("A", 2026, "7.5 ".repeat(100))
@@ -933,7 +934,7 @@ test "harvesting sampled trees doesn't raise the loss rate" with scenarios {
     orders: "Mart,Fir,6-7 ft,Premium,500,2027,2027",
   }
 
-  expect_report(rows, """
+  expect run_on(rows, one_plain_season) == success("""
     Seasons that run short: none
     Unsold trees grow on, and later seasons count on them.
 
@@ -955,12 +956,13 @@ test "harvesting sampled trees doesn't raise the loss rate" with scenarios {
 
 test "a stump found years later was followed for as long as a dead tree" with scenarios {
   rows = Rows {
+    ..two_grade_farm(),
     plantings: "A,Fir,2019,1000,1\nB,Fir,2022,2000,1",
     harvests: "A,2026,800,0",
     samples: walk("A", 2021, "3 ".repeat(10)) + walk("A", 2027, "cut ".repeat(8) + "dead 9"),
   }
 
-  expect_report(rows, """
+  expect run_on(rows, one_plain_season) == success("""
     Seasons that run short: none
     Unsold trees grow on, and later seasons count on them.
 
@@ -982,6 +984,7 @@ test "a stump found years later was followed for as long as a dead tree" with sc
 
 test "trees that were sold and recorded aren't promised again" with scenarios {
   rows = Rows {
+    ..two_grade_farm(),
     harvests: "A,2026,500,0",
     samples: walk("A", 2026, "6.5 ".repeat(5) + "9 ".repeat(5)),
     orders: "Mart,Fir,6-7 ft,Premium,500,2026,2026",
@@ -1007,16 +1010,17 @@ test "trees that were sold and recorded aren't promised again" with scenarios {
     Lot    Fir      7-8 ft  Premium    2027    500         -  too few trees
     """
 
-  expect_report(rows, expected, "Lot,Fir,7-8 ft,Premium,500,,,")
+  expect run_on(rows, one_plain_season, "Lot,Fir,7-8 ft,Premium,500,,,") == success(expected)
 }
 
 test "a harvest of more than was saleable goes on to the tallest that aren't culls" with scenarios {
   rows = Rows {
+    ..two_grade_farm(),
     harvests: "A,2026,400,0",
     samples: walk("A", 2026, "6.5 6.5 6.5 9 9 5.5 5.5 5.5 5.5 7.5:rot"),
   }
 
-  expect_report(rows, """
+  expect run_on(rows, one_plain_season) == success("""
     Seasons that run short: none
     Unsold trees grow on, and later seasons count on them.
 
@@ -1036,6 +1040,7 @@ test "a harvest of more than was saleable goes on to the tallest that aren't cul
 
 test "a harvest after stumps were found comes off on top of their share" with scenarios {
   rows = Rows {
+    ..two_grade_farm(),
     harvests: "A,2026,100,0\nA,2027,400,0",
     samples: walk("A", 2026, "6.5 ".repeat(10))
       + walk("A", 2026, "6.5 ".repeat(10), row: 2)
@@ -1064,11 +1069,12 @@ test "a harvest after stumps were found comes off on top of their share" with sc
     Lot    Fir      7-8 ft  Premium    2027    500       100  too few trees  100 on assumed growth
     """
 
-  expect_report(rows, expected, "Lot,Fir,7-8 ft,Premium,500,,,")
+  expect run_on(rows, one_plain_season, "Lot,Fir,7-8 ft,Premium,500,,,") == success(expected)
 }
 
 test "stumps aren't promised" with scenarios {
   rows = Rows {
+    ..two_grade_farm(),
     plantings: "A,Fir,2020,20,1",
     samples: walk("A", 2026, "6.5 ".repeat(10))
       + walk("A", 2026, "3 ".repeat(10), row: 2)
@@ -1095,7 +1101,7 @@ test "stumps aren't promised" with scenarios {
     Lot    Fir      7-8 ft  Premium    2027     10         -  too few trees
     """
 
-  expect_report(rows, expected, "Lot,Fir,7-8 ft,Premium,10,,,")
+  expect run_on(rows, one_plain_season, "Lot,Fir,7-8 ft,Premium,10,,,") == success(expected)
 }
 
 test "a harvest or a write-off first takes the trees that were found gone" with scenarios {
@@ -1106,6 +1112,7 @@ test "a harvest or a write-off first takes the trees that were found gone" with 
   }
 
   rows = Rows {
+    ..two_grade_farm(),
     plantings: "A,Fir,2020,200,1\nP,Pine,2020,200,1",
     harvests: "A,2026,120,0\nP,2027,0,100",
     samples,
@@ -1138,11 +1145,12 @@ test "a harvest or a write-off first takes the trees that were found gone" with 
     """
 
   asking = "Lot,Fir,6-7 ft,Premium,50,,,\nLot,Pine,6-7 ft,Premium,50,,,"
-  expect_report(rows, expected, asking, "--min-trees 50")
+  expect run_on(rows, "{one_plain_season} --min-trees 50", asking) == success(expected)
 }
 
 test "one row's stumps don't empty a block" with scenarios {
   rows = Rows {
+    ..two_grade_farm(),
     plantings: "A,Fir,2020,100,1\nB,Fir,2020,500,1",
     harvests: "A,2026,10,0",
     samples: walk("A", 2025, "5.5 ".repeat(90))
@@ -1154,7 +1162,7 @@ test "one row's stumps don't empty a block" with scenarios {
     orders: "Mart,Fir,7-8 ft,Premium,50,,",
   }
 
-  expect_report(rows, """
+  expect run_on(rows, one_plain_season) == success("""
     Seasons that run short: none
     Unsold trees grow on, and later seasons count on them.
 

@@ -1,4 +1,4 @@
-import ./fixtures { Rows }
+import ./fixtures { Rows, requests_header }
 import ./lots { Lot }
 import ./rates { Loss, Rates }
 import ./units { Count, Length }
@@ -12,8 +12,7 @@ fn answers(
   margin: Margin = 0,
 ) -> List<Promise> {
   farm = Rows { plantings: "A,Fir,2020,9,\nB,Fir,2020,9,", orders: standing }.farm()
-  header = "buyer,species,size,grade,trees,first,last,least"
-  requests = orders.read_requests("requests.csv", "{header}\n{asking}", farm, 3)
+  requests = orders.read_requests("requests.csv", "{requests_header}\n{asking}", farm, 3)
   answer(Forecast(farm, growing(loss), stock, 3), requests, margin)
 }
 
