@@ -53,36 +53,34 @@ fn small_farm() -> Rows {
 }
 
 test "the report sets each season's trees against its orders" with scenarios {
-  with_farm(small_farm(), () => {
-    stdout = run_command("farm --from 2027 --seasons 3 --min-trees 4").stdout
-    expect stdout.cut_text("\n\nESTIMATED STOCK").0 == """
-      Seasons that run short: 2028, 2029
-      Unsold trees grow on, and later seasons count on them.
+  stdout = run_on(small_farm(), "--seasons 3 --min-trees 4").stdout
+  expect stdout.cut_text("\n\nESTIMATED STOCK").0 == """
+    Seasons that run short: 2028, 2029
+    Unsold trees grow on, and later seasons count on them.
 
-      SEASON 2027: every order is covered
-      Species  Size  Premium  No. 1  No. 2  Saleable  Ordered  Short  Unsold
-      Fir      6-7       200    200      -       400      300      -     100
-      Fir      7-8         -      -    200       200      150      -      50
+    SEASON 2027: every order is covered
+    Species  Size  Premium  No. 1  No. 2  Saleable  Ordered  Short  Unsold
+    Fir      6-7       200    200      -       400      300      -     100
+    Fir      7-8         -      -    200       200      150      -      50
 
-      SEASON 2028: 210 trees short
-      Species  Size  Premium  No. 1  No. 2  Saleable  Ordered  Short  Unsold
-      Fir      6-7        80     80     80       240      300    140      80  240 on borrowed growth
-      Fir      7-8        80      -      -        80      150     70       -
+    SEASON 2028: 210 trees short
+    Species  Size  Premium  No. 1  No. 2  Saleable  Ordered  Short  Unsold
+    Fir      6-7        80     80     80       240      300    140      80  240 on borrowed growth
+    Fir      7-8        80      -      -        80      150     70       -
 
-      Short order  Species  Size  Grade  Ordered  Short
-      Ann          Fir      6-7   No. 1      300    140
-      Bo           Fir      7-8   No. 2      150     70
+    Short order  Species  Size  Grade  Ordered  Short
+    Ann          Fir      6-7   No. 1      300    140
+    Bo           Fir      7-8   No. 2      150     70
 
-      SEASON 2029: 386 trees short
-      Species  Size  Premium  No. 1  No. 2  Saleable  Ordered  Short  Unsold
-      Fir      6-7         -      -      -         -      300    300       -
-      Fir      7-8         -      -     64        64      150     86       -  64 on borrowed growth
+    SEASON 2029: 386 trees short
+    Species  Size  Premium  No. 1  No. 2  Saleable  Ordered  Short  Unsold
+    Fir      6-7         -      -      -         -      300    300       -
+    Fir      7-8         -      -     64        64      150     86       -  64 on borrowed growth
 
-      Short order  Species  Size  Grade  Ordered  Short
-      Ann          Fir      6-7   No. 1      300    300
-      Bo           Fir      7-8   No. 2      150     86
-      """
-  })
+    Short order  Species  Size  Grade  Ordered  Short
+    Ann          Fir      6-7   No. 1      300    300
+    Bo           Fir      7-8   No. 2      150     86
+    """
 }
 
 test "each line names its own species, and a single tree short is reported" with scenarios {
@@ -95,78 +93,72 @@ test "each line names its own species, and a single tree short is reported" with
     orders: "Ann,Fir,6-7,No. 1,100,,\nBo,Pine,7-8,Premium,26,,",
   }
 
-  with_farm(rows, () => {
-    expect run_command("farm --from 2027 --seasons 1 --min-trees 2").stdout == """
-      Seasons that run short: 2027
-      Unsold trees grow on, and later seasons count on them.
+  expect run_on(rows, "--seasons 1 --min-trees 2").stdout == """
+    Seasons that run short: 2027
+    Unsold trees grow on, and later seasons count on them.
 
-      SEASON 2027: 1 tree short
-      Species  Size  Premium  No. 1  No. 2  Saleable  Ordered  Short  Unsold
-      Fir      6-7        50     50      -       100      100      -       -
-      Pine     6-7       100      -    100       200        -      -     200
-      Pine     7-8        25      -     25        50       26      1      25  50 on borrowed growth
+    SEASON 2027: 1 tree short
+    Species  Size  Premium  No. 1  No. 2  Saleable  Ordered  Short  Unsold
+    Fir      6-7        50     50      -       100      100      -       -
+    Pine     6-7       100      -    100       200        -      -     200
+    Pine     7-8        25      -     25        50       26      1      25  50 on borrowed growth
 
-      Short order  Species  Size  Grade    Ordered  Short
-      Bo           Pine     7-8   Premium       26      1
+    Short order  Species  Size  Grade    Ordered  Short
+    Bo           Pine     7-8   Premium       26      1
 
-      ESTIMATED STOCK IN 2027
-      Block  Species  Planted  Cut  Known dead  Standing  Saleable  Height  Based on
-      A      Fir          100    -           -       100       100    6.00  2 trees in 2027
-      B      Pine         200    -           -       200       200    6.50  2 trees in 2027
-      C      Pine          50    -           -        50        50    7.00  unmeasured, grades from Pine
+    ESTIMATED STOCK IN 2027
+    Block  Species  Planted  Cut  Known dead  Standing  Saleable  Height  Based on
+    A      Fir          100    -           -       100       100    6.00  2 trees in 2027
+    B      Pine         200    -           -       200       200    6.50  2 trees in 2027
+    C      Pine          50    -           -        50        50    7.00  unmeasured, grades from Pine
 
-      YEARLY GROWTH AND LOSSES
-      Block  Growth  Source                        Loss  Source
-      A        1.00  own, 2 trees                 0.00%  own, 2 trees
-      B        0.50  own, 2 trees                 0.00%  own, 2 trees
-      C        0.50  borrowed from Pine, 2 trees  0.00%  borrowed from Pine, 2 trees
+    YEARLY GROWTH AND LOSSES
+    Block  Growth  Source                        Loss  Source
+    A        1.00  own, 2 trees                 0.00%  own, 2 trees
+    B        0.50  own, 2 trees                 0.00%  own, 2 trees
+    C        0.50  borrowed from Pine, 2 trees  0.00%  borrowed from Pine, 2 trees
 
-      """
-  })
+    """
 }
 
 test "heights measured this season don't rest on a borrowed rate" with scenarios {
-  rows = small_farm()
-  with_farm(Rows { ..rows, samples: rows.samples + walk("B", 2027, "6") }, () => {
-    command = "farm --from 2027 --min-trees 4 --seasons"
-    expect not run_command("{command} 1").stdout.contains("on borrowed growth")
-    expect run_command("{command} 2").stdout.contains(" 400 on borrowed growth\n")
-  })
+  rows = Rows { ..small_farm(), samples: small_farm().samples + walk("B", 2027, "6") }
+  options = "--min-trees 4 --seasons"
+  expect not run_on(rows, "{options} 1").stdout.contains("on borrowed growth")
+  expect run_on(rows, "{options} 2").stdout.contains(" 400 on borrowed growth\n")
 }
 
 test "the summary warns when the first season's harvest has begun" with scenarios {
-  with_farm(Rows { ..small_farm(), harvests: "A,2027,600,", orders: "" }, () => {
-    expect run_command("farm --from 2027 --min-trees 4").stdout.starts_with("""
-      Seasons that run short: none
-      Unsold trees grow on, and later seasons count on them.
-      Trees already cut in 2027 are left out, but that season's orders count in full.
+  rows = Rows { ..small_farm(), harvests: "A,2027,600,", orders: "" }
+  expect run_on(rows, "--min-trees 4").stdout.starts_with("""
+    Seasons that run short: none
+    Unsold trees grow on, and later seasons count on them.
+    Trees already cut in 2027 are left out, but that season's orders count in full.
 
-      SEASON 2027: no orders
-      No trees are saleable.
-      """)
-  })
+    SEASON 2027: no orders
+    No trees are saleable.
+    """)
 }
 
 test "it doesn't warn of an earlier harvest, or of trees written off" with scenarios {
-  with_farm(Rows { ..small_farm(), harvests: "A,2026,600,\nA,2027,,5", orders: "" }, () => {
-    expect run_command("farm --from 2027 --min-trees 4").stdout.starts_with("""
-      Seasons that run short: none
-      Unsold trees grow on, and later seasons count on them.
+  rows = Rows { ..small_farm(), harvests: "A,2026,600,\nA,2027,,5", orders: "" }
+  expect run_on(rows, "--min-trees 4").stdout.starts_with("""
+    Seasons that run short: none
+    Unsold trees grow on, and later seasons count on them.
 
-      SEASON 2027: no orders
-      """)
-  })
+    SEASON 2027: no orders
+    """)
 }
 
 test "the summary ends with the skipped seasons that have orders and no cut" with scenarios {
   rows = Rows {
     harvests: "A,2028,100,0\nA,2029,0,10",
     samples: walk("A", 2026, "5.5 ".repeat(10)) + walk("A", 2027, "6.5 ".repeat(10)),
+    sizes: "6 ft up,6,",
     orders: "Lot,Fir,6 ft up,No. 1,600,,",
   }
 
   with_farm(rows, () => {
-    write_file("farm/sizes.csv", "size,from,below\n6 ft up,6,")
     command = "farm --from 2030 --seasons 2 --min-trees 5"
     expect run_command(command).stdout.starts_with("""
       Seasons that run short: 2031
@@ -193,22 +185,20 @@ test "by default it covers five seasons, from this year" with scenarios {
 }
 
 test "the report has each block's stock, and labels what was borrowed" with scenarios {
-  with_farm(small_farm(), () => {
-    expect run_command("farm --from 2027 --min-trees 4").stdout.ends_with("""
-      ESTIMATED STOCK IN 2027
-      Block  Species  Planted  Cut  Known dead  Standing  Saleable  Height  Based on
-      A      Fir        1,000    -           1       800       600    6.50  4 trees in 2027
-      B      Fir          500    -           -       400         -    5.00  unmeasured, grades from Fir
-      C      Pine         100    -           -       100         -    1.00  unmeasured, grades from the whole farm
+  expect run_on(small_farm(), "--min-trees 4").stdout.ends_with("""
+    ESTIMATED STOCK IN 2027
+    Block  Species  Planted  Cut  Known dead  Standing  Saleable  Height  Based on
+    A      Fir        1,000    -           1       800       600    6.50  4 trees in 2027
+    B      Fir          500    -           -       400         -    5.00  unmeasured, grades from Fir
+    C      Pine         100    -           -       100         -    1.00  unmeasured, grades from the whole farm
 
-      YEARLY GROWTH AND LOSSES
-      Block  Growth  Source                                   Loss  Source
-      A        1.00  own, 4 trees                           20.00%  own, 5 trees
-      B        1.00  borrowed from Fir, 4 trees             20.00%  borrowed from Fir, 5 trees
-      C        1.00  borrowed from the whole farm, 4 trees  20.00%  borrowed from the whole farm, 5 trees
+    YEARLY GROWTH AND LOSSES
+    Block  Growth  Source                                   Loss  Source
+    A        1.00  own, 4 trees                           20.00%  own, 5 trees
+    B        1.00  borrowed from Fir, 4 trees             20.00%  borrowed from Fir, 5 trees
+    C        1.00  borrowed from the whole farm, 4 trees  20.00%  borrowed from the whole farm, 5 trees
 
-      """)
-  })
+    """)
 }
 
 test "the stock table counts the cut and the dead, in the records or the rows" with scenarios {
@@ -220,14 +210,12 @@ test "the stock table counts the cut and the dead, in the records or the rows" w
       + walk("C", 2026, "6"),
   }
 
-  with_farm(rows, () => {
-    expect run_command("farm --from 2027 --assume-growth 1 --assume-loss 0").stdout.contains("""
-      Block  Species  Planted    Cut  Known dead  Standing  Saleable  Height  Based on
-      A      Fir        2,000  1,200          30       770       385    5.50  2 trees in 2027
-      B      Fir          500      2           1       200       100    7.00  2 trees in 2027
-      C      Pine         100    100           -         -         -       -  1 tree in 2026
-      """)
-  })
+  expect run_on(rows, "--assume-growth 1 --assume-loss 0").stdout.contains("""
+    Block  Species  Planted    Cut  Known dead  Standing  Saleable  Height  Based on
+    A      Fir        2,000  1,200          30       770       385    5.50  2 trees in 2027
+    B      Fir          500      2           1       200       100    7.00  2 trees in 2027
+    C      Pine         100    100           -         -         -       -  1 tree in 2026
+    """)
 }
 
 test "a death that's both sampled and written off that year comes off once" with scenarios {
@@ -252,60 +240,46 @@ test "a death that's both sampled and written off that year comes off once" with
     Small,2027,0,5
     """
 
-  with_farm(Rows { plantings, harvests, samples }, () => {
-    expect run_command("farm --from 2027 --seasons 1 --min-trees 5").stdout.contains("""
-      Block     Species  Planted  Cut  Known dead  Standing  Saleable  Height  Based on
-      Same      Fir        1,000    -         200       800       800    6.50  8 trees in 2027
-      More      Fir        1,000  100         250       650       650    6.50  8 trees in 2027
-      Earlier   Fir        1,000    -         270       730       730    6.50  8 trees in 2027
-      LastYear  Fir        1,000    -         400       600       600    7.50  8 trees in 2026
-      Later     Fir        1,000    -         100       540       540    7.50  8 trees in 2026
-      Small     Fir           10    -           5         5         5    6.50  5 trees in 2027
-      """)
-  })
+  rows = Rows { plantings, harvests, samples }
+  expect run_on(rows, "--seasons 1 --min-trees 5").stdout.contains("""
+    Block     Species  Planted  Cut  Known dead  Standing  Saleable  Height  Based on
+    Same      Fir        1,000    -         200       800       800    6.50  8 trees in 2027
+    More      Fir        1,000  100         250       650       650    6.50  8 trees in 2027
+    Earlier   Fir        1,000    -         270       730       730    6.50  8 trees in 2027
+    LastYear  Fir        1,000    -         400       600       600    7.50  8 trees in 2026
+    Later     Fir        1,000    -         100       540       540    7.50  8 trees in 2026
+    Small     Fir           10    -           5         5         5    6.50  5 trees in 2027
+    """)
 }
 
 test "a block can borrow its growth and still have its own loss rate" with scenarios {
   rows = small_farm()
   samples = rows.samples + walk("B", 2026, "4") + walk("B", 2027, "4.5")
-  with_farm(Rows { ..rows, samples }, () => {
-    expect run_command("farm --from 2027 --min-trees 5").stdout.ends_with("""
-      Block  Growth  Source                                   Loss  Source
-      A        0.90  borrowed from Fir, 5 trees             20.00%  own, 5 trees
-      B        0.90  borrowed from Fir, 5 trees             16.67%  borrowed from Fir, 6 trees
-      C        0.90  borrowed from the whole farm, 5 trees  16.67%  borrowed from the whole farm, 6 trees
+  expect run_on(Rows { ..rows, samples }, "--min-trees 5").stdout.ends_with("""
+    Block  Growth  Source                                   Loss  Source
+    A        0.90  borrowed from Fir, 5 trees             20.00%  own, 5 trees
+    B        0.90  borrowed from Fir, 5 trees             16.67%  borrowed from Fir, 6 trees
+    C        0.90  borrowed from the whole farm, 5 trees  16.67%  borrowed from the whole farm, 6 trees
 
-      """)
-  })
+    """)
 }
 
 test "a farm with too few trees measured again is told how to assume its rates" with scenarios {
-  with_farm(small_farm(), () => {
-    expect run_command("farm --from 2027") == CommandResult {
-      exit_code: 1,
-      stderr: "treecrop: too few trees were measured again to learn the yearly growth "
-        + "(4, and --min-trees is 10); give one with --assume-growth\n",
-    }
+  expect run_on(small_farm()) == refusal(
+    "too few trees were measured again to learn the yearly growth "
+      + "(4, and --min-trees is 10); give one with --assume-growth"
+  )
 
-    assumed = run_command("farm --from 2027 --assume-growth 0.8 --assume-loss 2.5")
-    expect assumed.stdout.contains("A        0.80  assumed  2.50%  assumed\n")
-    expect assumed.stdout.contains(" on assumed growth\n")
-  })
+  assumed = run_on(small_farm(), "--assume-growth 0.8 --assume-loss 2.5")
+  expect assumed.stdout.contains("A        0.80  assumed  2.50%  assumed\n")
+  expect assumed.stdout.contains(" on assumed growth\n")
 }
 
 test "a mistake in the records exits with 1, and prints no report" with scenarios {
-  with_farm(Rows {}, () => {
-    expect run_command("farm --from 2027 --assume-growth 1 --assume-loss 0") == CommandResult {
-      exit_code: 1,
-      stderr: "treecrop: samples.csv has no living tree to estimate from\n",
-    }
-
-    write_file("farm/harvests.csv", "block,year,cut,dead\nZ,2026,5,")
-    expect run_command("farm --from 2027") == CommandResult {
-      exit_code: 1,
-      stderr: "treecrop: harvests.csv, line 2: the block \"Z\" isn't in plantings.csv\n",
-    }
-  })
+  expect run_on(Rows {}, "--assume-growth 1 --assume-loss 0")
+    == refusal("samples.csv has no living tree to estimate from")
+  expect run_on(Rows { harvests: "Z,2026,5," })
+    == refusal(`harvests.csv, line 2: the block "Z" isn't in plantings.csv`)
 }
 
 test "a partial walk is refused" with scenarios {
@@ -374,47 +348,42 @@ test "records at each limit are accepted, and an empty block says why" with scen
       + walk("Cleared", 2026, "6.5 6.5 6.5 6.5 dead"),
   }
 
-  with_farm(rows, () => {
-    expect run_command("farm --from 2027 --seasons 1 --min-trees 5").stdout.contains("""
-      Block    Species  Planted  Cut  Known dead  Standing  Saleable  Height  Based on
-      Half     Fir        1,000    -           -     1,000     1,000    6.50  5 trees in 2027
-      Tall     Fir          100    -           -       100         -    1.75  4 trees in 2027
-      Last     Fir          100   95           -         5         5    6.50  5 trees in 2027
-      Stumps   Fir        1,000   20           -         -         -       -  no sampled tree is left
-      Young    Fir        2,000    -           1         -         -       -  no sampled tree is left
-      Cleared  Fir          100  100           1         -         -       -  4 trees in 2026
+  expect run_on(rows, "--seasons 1 --min-trees 5").stdout.contains("""
+    Block    Species  Planted  Cut  Known dead  Standing  Saleable  Height  Based on
+    Half     Fir        1,000    -           -     1,000     1,000    6.50  5 trees in 2027
+    Tall     Fir          100    -           -       100         -    1.75  4 trees in 2027
+    Last     Fir          100   95           -         5         5    6.50  5 trees in 2027
+    Stumps   Fir        1,000   20           -         -         -       -  no sampled tree is left
+    Young    Fir        2,000    -           1         -         -       -  no sampled tree is left
+    Cleared  Fir          100  100           1         -         -       -  4 trees in 2026
 
-      YEARLY GROWTH AND LOSSES
-      Block    Growth  Source                       Loss  Source
-      Half       1.00  own, 5 trees                0.00%  own, 5 trees
-      Tall       1.00  borrowed from Fir, 5 trees  0.00%  borrowed from Fir, 10 trees
-      Last       1.00  borrowed from Fir, 5 trees  0.00%  borrowed from Fir, 10 trees
-      Stumps     1.00  borrowed from Fir, 5 trees  0.00%  own, 5 trees
-      Young      1.00  borrowed from Fir, 5 trees  0.00%  borrowed from Fir, 10 trees
-      Cleared    1.00  borrowed from Fir, 5 trees  0.00%  borrowed from Fir, 10 trees
-      """)
-  })
+    YEARLY GROWTH AND LOSSES
+    Block    Growth  Source                       Loss  Source
+    Half       1.00  own, 5 trees                0.00%  own, 5 trees
+    Tall       1.00  borrowed from Fir, 5 trees  0.00%  borrowed from Fir, 10 trees
+    Last       1.00  borrowed from Fir, 5 trees  0.00%  borrowed from Fir, 10 trees
+    Stumps     1.00  borrowed from Fir, 5 trees  0.00%  own, 5 trees
+    Young      1.00  borrowed from Fir, 5 trees  0.00%  borrowed from Fir, 10 trees
+    Cleared    1.00  borrowed from Fir, 5 trees  0.00%  borrowed from Fir, 10 trees
+    """)
 }
 
 test "a mistake in any file names that file and its line" with scenarios {
   (name, text) = named_files(small_farm())[each(0..6)]
   with_farm(small_farm(), () => {
     write_file("farm/{name}", "{text.trim_end()}\nstray")
-    expect run_command("farm --from 2027") == CommandResult {
-      exit_code: 1,
-      stderr: "treecrop: {name}, line {text.trim_end().lines().size + 1}: "
-        + "a row has a different number of cells than the header\n",
-    }
+    expect run_command("farm --from 2027") == refusal(
+      "{name}, line {text.trim_end().lines().size + 1}: "
+        + "a row has a different number of cells than the header"
+    )
   })
 }
 
 test "a file in another encoding is a mistake, and isn't guessed at" with scenarios {
   with_farm(small_farm(), () => {
     write_file("farm/sizes.csv", concat(["size,from,below\n6", [0xbd], ",6.5,"]))
-    expect run_command("farm --from 2027") == CommandResult {
-      exit_code: 1,
-      stderr: "treecrop: sizes.csv, line 2: this isn't UTF-8; save the file as CSV UTF-8\n",
-    }
+    expect run_command("farm --from 2027")
+      == refusal("sizes.csv, line 2: this isn't UTF-8; save the file as CSV UTF-8")
   })
 }
 
@@ -596,10 +565,8 @@ test "a mistake in the requests exits with 1, and a missing file with 2" with sc
 
     asking = "Mart,Fir,6-7,No. 1,100,,,\nClub,Fir,7-8,No. 1,100,2028,2029,"
     write_file("asks.csv", "{requests_header}\n{asking}")
-    expect run_command(command) == CommandResult {
-      exit_code: 1,
-      stderr: "treecrop: asks.csv, line 3: 2029 is outside the outlook's seasons, 2027 to 2028\n",
-    }
+    expect run_command(command)
+      == refusal("asks.csv, line 3: 2029 is outside the outlook's seasons, 2027 to 2028")
   })
 }
 
@@ -706,17 +673,15 @@ test "labels count a promise's trees once all are made, with no margin" with sce
 }
 
 test "a promise is labeled with its trees on assumed growth" with scenarios {
-  with_farm(Rows { samples: walk("A", 2027, "6") }, () => {
-    write_file("asks.csv", "{requests_header}\nAnn,Fir,6-7,No. 1,10,,,")
-    rates = "--assume-growth 0.5 --assume-loss 0"
-    expect run_command("farm --from 2027 --seasons 3 {rates} --requests asks.csv").stdout
-      .ends_with("""
-        Ann    Fir      6-7   No. 1    2027     10        10  -
-        Ann    Fir      6-7   No. 1    2028     10        10  -              10 on assumed growth
-        Ann    Fir      6-7   No. 1    2029     10         -  too few trees
+  rows = Rows { samples: walk("A", 2027, "6") }
+  asking = "Ann,Fir,6-7,No. 1,10,,,"
+  rates = "--assume-growth 0.5 --assume-loss 0"
+  expect run_on(rows, "--seasons 3 {rates}", asking).stdout.ends_with("""
+    Ann    Fir      6-7   No. 1    2027     10        10  -
+    Ann    Fir      6-7   No. 1    2028     10        10  -              10 on assumed growth
+    Ann    Fir      6-7   No. 1    2029     10         -  too few trees
 
-        """)
-  })
+    """)
 }
 
 // Of 1,000 trees planted, 875 are standing and 375 are saleable.
@@ -725,32 +690,31 @@ fn one_in_eight_dead(standing: Str) -> Rows {
 }
 
 test "the stock table is rounded, and the seasons aren't" with scenarios {
-  with_farm(one_in_eight_dead("Lot,Fir,6-7,No. 1,410,,"), () => {
-    expect run_command("farm --from 2027 --seasons 2 --min-trees 5 --round 50").stdout == """
-      Seasons that run short: 2027
-      Unsold trees grow on, and later seasons count on them.
+  rows = one_in_eight_dead("Lot,Fir,6-7,No. 1,410,,")
+  expect run_on(rows, "--seasons 2 --min-trees 5 --round 50").stdout == """
+    Seasons that run short: 2027
+    Unsold trees grow on, and later seasons count on them.
 
-      SEASON 2027: 35 trees short
-      Species  Size  Premium  No. 1  No. 2  Saleable  Ordered  Short  Unsold
-      Fir      6-7       375      -      -       375      410     35       -
+    SEASON 2027: 35 trees short
+    Species  Size  Premium  No. 1  No. 2  Saleable  Ordered  Short  Unsold
+    Fir      6-7       375      -      -       375      410     35       -
 
-      Short order  Species  Size  Grade  Ordered  Short
-      Lot          Fir      6-7   No. 1      410     35
+    Short order  Species  Size  Grade  Ordered  Short
+    Lot          Fir      6-7   No. 1      410     35
 
-      SEASON 2028: every order is covered
-      Species  Size  Premium  No. 1  No. 2  Saleable  Ordered  Short  Unsold
-      Fir      6-7       437      -      -       437      410      -      27
+    SEASON 2028: every order is covered
+    Species  Size  Premium  No. 1  No. 2  Saleable  Ordered  Short  Unsold
+    Fir      6-7       437      -      -       437      410      -      27
 
-      ESTIMATED STOCK IN 2027, rounded to 50 trees
-      Block  Species  Planted  Cut  Known dead  Standing  Saleable  Height  Based on
-      A      Fir        1,000    -           1       900       400    5.93  7 trees in 2027
+    ESTIMATED STOCK IN 2027, rounded to 50 trees
+    Block  Species  Planted  Cut  Known dead  Standing  Saleable  Height  Based on
+    A      Fir        1,000    -           1       900       400    5.93  7 trees in 2027
 
-      YEARLY GROWTH AND LOSSES
-      Block  Growth  Source          Loss  Source
-      A        1.00  own, 7 trees  12.50%  own, 8 trees
+    YEARLY GROWTH AND LOSSES
+    Block  Growth  Source          Loss  Source
+    A        1.00  own, 7 trees  12.50%  own, 8 trees
 
-      """
-  })
+    """
 }
 
 fn stock_section(outcome: CommandResult) -> Text {
@@ -832,30 +796,30 @@ test "rounding shows no more trees than were planted, less the cut and the dead"
 }
 
 test "promises are made from the unrounded stock, and shown to the tree" with scenarios {
-  with_farm(one_in_eight_dead("Lot,Fir,7-8,No. 1,123,2028,2028"), () => {
-    write_file("asks.csv", "{requests_header}\nMart,Fir,6-7,No. 1,400,2027,2027,")
-    options = "--margin 20 --round 100 --requests asks.csv"
-    stdout = run_command("farm --from 2027 --seasons 2 --min-trees 5 {options}").stdout
-    expect stdout.contains("\nA      Fir        1,000    -           1       900       400    5.93")
-    expect stdout.ends_with("""
-      REQUESTS: 171 promised of 400 asked, with a margin of 20%
-      Buyer  Species  Size  Grade  Season  Asked  Promised  Limited by
-      Mart   Fir      6-7   No. 1    2027    400       171  margin
+  rows = one_in_eight_dead("Lot,Fir,7-8,No. 1,123,2028,2028")
+  asking = "Mart,Fir,6-7,No. 1,400,2027,2027,"
+  options = "--margin 20 --round 100"
+  stdout = run_on(rows, "--seasons 2 --min-trees 5 {options}", asking).stdout
+  expect stdout.contains("\nA      Fir        1,000    -           1       900       400    5.93")
+  expect stdout.ends_with("""
+    REQUESTS: 171 promised of 400 asked, with a margin of 20%
+    Buyer  Species  Size  Grade  Season  Asked  Promised  Limited by
+    Mart   Fir      6-7   No. 1    2027    400       171  margin
 
-      """)
-  })
+    """)
 }
 
 test "--round is a whole number from 1 to 1,000, and 1 changes nothing" with scenarios {
-  with_farm(one_in_eight_dead("Lot,Fir,6-7,No. 1,410,,"), () => {
-    command = "farm --from 2027 --seasons 1 --min-trees 5"
-    for option in ["0", "1001", "-50", "2.5", "fifty", "1,000", ""] {
-      outcome = run_command("{command} --round {option}")
-      expect outcome.exit_code == 2 and outcome.stdout.is_empty()
-      expect outcome.stderr.contains("--round")
-    }
+  rows = one_in_eight_dead("Lot,Fir,6-7,No. 1,410,,")
+  options = "--seasons 1 --min-trees 5"
+  for option in ["0", "1001", "-50", "2.5", "fifty", "1,000", ""] {
+    outcome = run_on(rows, "{options} --round {option}")
+    expect outcome.exit_code == 2 and outcome.stdout.is_empty()
+    expect outcome.stderr.contains("--round")
+  }
 
-    expect run_command("{command} --round 1") == run_command(command)
+  expect run_on(rows, "{options} --round 1") == run_on(rows, options)
+  with_farm(rows, () => {
     expect run_command("--help").stdout.contains("\n  --round N ")
   })
 }
@@ -901,19 +865,17 @@ test "rounding changes just Standing and Saleable, as a model does" (
     orders: "Lot,Fir,7-8,No. 1,{ordered},,",
   }
 
-  with_farm(rows, () => {
-    write_file("asks.csv", "{requests_header}\nMart,Fir,6-7,No. 1,999,,,")
-    command = "farm --from 2027 --seasons 2 --min-trees 4 --requests asks.csv"
-    (exact, usual) = cut_out_stock(run_command(command).stdout)
-    (rounded, rest) = cut_out_stock(run_command("{command} --round {step}").stdout)
-    expect rest == usual
-    expect rounded[..5] == exact[..5] and rounded[7..] == exact[7..]
+  asking = "Mart,Fir,6-7,No. 1,999,,,"
+  options = "--seasons 2 --min-trees 4"
+  (exact, usual) = cut_out_stock(run_on(rows, options, asking).stdout)
+  (rounded, rest) = cut_out_stock(run_on(rows, "{options} --round {step}", asking).stdout)
+  expect rest == usual
+  expect rounded[..5] == exact[..5] and rounded[7..] == exact[7..]
 
-    ceiling = trees_in(exact[2]) - trees_in(exact[3]) - trees_in(exact[4])
-    for column in [5, 6] {
-      expect trees_in(rounded[column]) == nearest_allowed(trees_in(exact[column]), step, ceiling)
-    }
-  })
+  ceiling = trees_in(exact[2]) - trees_in(exact[3]) - trees_in(exact[4])
+  for column in [5, 6] {
+    expect trees_in(rounded[column]) == nearest_allowed(trees_in(exact[column]), step, ceiling)
+  }
 }
 
 // It sells two grades, and its sizes are named in feet.
