@@ -41,3 +41,22 @@ pub fn walk(block: Str, year: Int, notes: Str, row: Int = 1) -> Text {
 
   lines
 }
+
+// Returns the walks of 2026 and 2027, for trees that grew by 1 to the heights in the notes.
+pub fn grown_to(block: Str, notes: Str) -> Text {
+  before = notes.replace("5.5", "4.5").replace("6.5", "5.5").replace("7.5", "6.5")
+  walk(block, 2026, before.replace("dead", "5.5")) + walk(block, 2027, notes)
+}
+
+pub fn small_farm() -> Rows {
+  Rows {
+    plantings: "A,Fir,2020,1000,1\nB,Fir,2026,500,4\nC,Pine,2027,100,1",
+    samples: walk("A", 2026, "5 5 6 6 5") + walk("A", 2027, "6 6:gap 7:gap;fork 7:rot dead"),
+    orders: "Ann,Fir,6-7,No. 1,300,,\nBo,Fir,7-8,No. 2,150,,",
+  }
+}
+
+// It sells two grades, and its sizes are named in feet.
+pub fn two_grade_farm() -> Rows {
+  Rows { grades: "Premium,\nNo. 1,gap\ncull,rot", sizes: "6-7 ft,6,7\n7-8 ft,7,8" }
+}
