@@ -1,8 +1,8 @@
 // Bad options, and records that are mistaken or would mislead.
 
 import server/scenarios { CommandResult, run_command, write_file }
-import /src/fixtures { Rows, small_farm, walk }
-import /src/main { named_files, refusal, run_on, with_farm }
+import /src/fixtures { Rows, small_farm, two_grade_farm, walk }
+import /src/main { named_files, one_plain_season, refusal, run_on, success, with_farm }
 
 test "a bad option or a missing file exits with 2" with scenarios {
   with_farm(small_farm(), () => {
@@ -63,6 +63,36 @@ test "a stray byte anywhere in any file is pointed out by its line" (
   })
 }
 
+test "a spreadsheet's capitals, spaces, notes and line endings aren't mistakes" with scenarios {
+  var samples = "\u{feff}Block,Year,Row,Tree,Status,Height,Defects,Note\r\n"
+  for cells in [
+    "2027,1,4,DEAD,,", "2027,1,3,ALIVE,6.5,GAP", "2027,1,2,ALIVE,6.5,", "2027,1,1,ALIVE,6.5,",
+    "2026,1,4,ALIVE,5.5,", "2026,1,3,ALIVE,5.5,", "2026,1,2,ALIVE,5.5,", "2026,1,1,ALIVE,5.5,",
+  ] {
+    samples += " a,{cells},\"wet, steep\"\r\n"
+  }
+
+  with_farm(two_grade_farm(), () => {
+    write_file("farm/samples.csv", "{samples},,,,,,,\r\n")
+    expect run_command("farm --from 2027 --seasons 1 --min-trees 3") == success("""
+      Seasons that run short: none
+      Unsold trees grow on, and later seasons count on them.
+
+      SEASON 2027: no orders
+      Species  Size    Premium  No. 1  Saleable  Ordered  Short  Unsold
+      Fir      6-7 ft      500    250       750        -      -     750
+
+      ESTIMATED STOCK IN 2027
+      Block  Species  Planted  Cut  Known dead  Standing  Saleable  Height  Based on
+      A      Fir        1,000    -           1       750       750    6.50  3 trees in 2027
+
+      YEARLY GROWTH AND LOSSES
+      Block  Growth  Source          Loss  Source
+      A        1.00  own, 3 trees  25.00%  own, 4 trees
+      """)
+  })
+}
+
 test "a partial walk is refused" with scenarios {
   before = walk("A", 2025, "4.5 ".repeat(10)) + walk("A", 2026, "5.5 ".repeat(10))
   (notes, fault) = each(
@@ -91,6 +121,17 @@ test "more living trees than the harvests leave are refused" with scenarios {
     `samples.csv, line 15: that makes 4 alive in "A" in 2027, but earlier years' cut and dead `
       + "leave 3 of the 1000 planted; correct the samples, harvests.csv or plantings.csv"
   )
+}
+
+test "harvests.csv's own cut and dead can't outnumber the planting" with scenarios {
+  rows = Rows {
+    ..two_grade_farm(),
+    harvests: "A,2022,0,100\nA,2026,950,0",
+    samples: walk("A", 2025, "6.5 ".repeat(10)),
+  }
+
+  expect run_on(rows, one_plain_season)
+    == refusal("harvests.csv, line 3: that makes 1050 trees cut or dead, of 1000 planted")
 }
 
 test "more cut trees than were planted are refused" with scenarios {

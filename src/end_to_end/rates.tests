@@ -16,6 +16,41 @@ test "a block can borrow its growth and still have its own loss rate" with scena
     """)
 }
 
+test "trees that shrank give a growth of zero, which other blocks borrow" with scenarios {
+  rows = Rows {
+    ..two_grade_farm(),
+    plantings: "A,Fir,2020,1000,1\nP,Pine,2026,300,",
+    samples: walk("A", 2026, "7 7 7") + walk("A", 2027, "6.5 6.5:gap 6.5:rot;gap"),
+    orders: "Mart,Fir,6-7 ft,No. 1,400,,",
+  }
+
+  expect run_on(rows, "--seasons 2 --min-trees 3") == success("""
+    Seasons that run short: 2028
+    Unsold trees grow on, and later seasons count on them.
+
+    SEASON 2027: every order is covered
+    Species  Size    Premium  No. 1  Saleable  Ordered  Short  Unsold
+    Fir      6-7 ft      333    334       667      400      -     267
+
+    SEASON 2028: 133 trees short
+    Species  Size    Premium  No. 1  Saleable  Ordered  Short  Unsold
+    Fir      6-7 ft      267      -       267      400    133       -
+
+    Short order  Species  Size    Grade  Ordered  Short
+    Mart         Fir      6-7 ft  No. 1      400    133
+
+    ESTIMATED STOCK IN 2027
+    Block  Species  Planted  Cut  Known dead  Standing  Saleable  Height  Based on
+    A      Fir        1,000    -           -     1,000       667    6.50  3 trees in 2027
+    P      Pine         300    -           -       300         -    0.00  unmeasured, grades from the whole farm
+
+    YEARLY GROWTH AND LOSSES
+    Block  Growth  Source                                  Loss  Source
+    A        0.00  own, 3 trees                           0.00%  own, 3 trees
+    P        0.00  borrowed from the whole farm, 3 trees  0.00%  borrowed from the whole farm, 3 trees
+    """)
+}
+
 test "heights measured this season don't rest on a borrowed rate" with scenarios {
   rows = Rows { ..small_farm(), samples: small_farm().samples + walk("B", 2027, "6") }
   options = "--min-trees 4 --seasons"
@@ -32,6 +67,15 @@ test "a farm with too few trees measured again is told how to assume its rates" 
   assumed = run_on(small_farm(), "--assume-growth 0.8 --assume-loss 2.5")
   expect assumed.stdout.contains("A        0.80  assumed  2.50%  assumed\n")
   expect assumed.stdout.contains(" on assumed growth\n")
+}
+
+test "assuming the growth doesn't assume the loss" with scenarios {
+  rows = Rows { ..two_grade_farm(), samples: walk("A", 2027, "6.5 ".repeat(10)) }
+
+  expect run_on(rows, "--assume-growth 1") == refusal(
+    "too few trees were measured again to learn the yearly loss "
+      + "(0, and --min-trees is 10); give one with --assume-loss"
+  )
 }
 
 test "harvesting sampled trees doesn't raise the loss rate" with scenarios {

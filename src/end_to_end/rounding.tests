@@ -1,8 +1,8 @@
 // What --round changes, and what it leaves alone.
 
 import server/scenarios { CommandResult, run_command }
-import /src/fixtures { Rows, grown_to, walk }
-import /src/main { run_on, with_farm }
+import /src/fixtures { Rows, grown_to, two_grade_farm, walk }
+import /src/main { one_plain_season, run_on, success, with_farm }
 import /src/rounding { Step }
 
 // Of 1,000 trees planted, 875 are standing and 375 are saleable.
@@ -114,6 +114,39 @@ test "rounding shows no more trees than were planted, less the cut and the dead"
     Yard     Fir           30    -           -         -         -    6.50  5 trees in 2027
     Cleared  Fir          100  100           1         -         -       -  1 tree in 2026
     """
+}
+
+test "a figure that can't round up still counts in full in its season" with scenarios {
+  rows = Rows {
+    ..two_grade_farm(),
+    plantings: "A,Fir,2020,980,1\nB,Fir,2020,1000,1\nC,Fir,2020,30,1",
+    harvests: "B,2025,0,1",
+    samples: walk("A", 2027, "6.5 6.5 6.5 5.5 5.5")
+      + walk("B", 2027, "7.5 7.5")
+      + walk("C", 2027, "6.5 6.5"),
+  }
+
+  expect run_on(rows, "{one_plain_season} --round 50") == success("""
+    Seasons that run short: none
+    Unsold trees grow on, and later seasons count on them.
+
+    SEASON 2027: no orders
+    Species  Size    Premium  No. 1  Saleable  Ordered  Short  Unsold
+    Fir      6-7 ft      618      -       618        -      -     618
+    Fir      7-8 ft      999      -       999        -      -     999
+
+    ESTIMATED STOCK IN 2027, rounded to 50 trees
+    Block  Species  Planted  Cut  Known dead  Standing  Saleable  Height  Based on
+    A      Fir          980    -           -       950       600    6.10  5 trees in 2027
+    B      Fir        1,000    -           1       950       950    7.50  2 trees in 2027
+    C      Fir           30    -           -         -         -    6.50  2 trees in 2027
+
+    YEARLY GROWTH AND LOSSES
+    Block  Growth  Source    Loss  Source
+    A        1.00  assumed  0.00%  assumed
+    B        1.00  assumed  0.00%  assumed
+    C        1.00  assumed  0.00%  assumed
+    """)
 }
 
 test "promises are made from the unrounded stock, and shown to the tree" with scenarios {

@@ -162,6 +162,32 @@ test "a harvest after stumps were found comes off on top of their share" with sc
   expect run_on(rows, one_plain_season, "Lot,Fir,7-8 ft,Premium,500,,,") == success(expected)
 }
 
+test "a harvest comes out of what a new row of dead trees left" with scenarios {
+  rows = Rows {
+    ..two_grade_farm(),
+    harvests: "A,2027,300,0",
+    samples: walk("A", 2025, "5 4") + walk("A", 2026, "dead dead", row: 2),
+  }
+
+  expect run_on(rows, one_plain_season) == success("""
+    Seasons that run short: none
+    Unsold trees grow on, and later seasons count on them.
+    Trees already cut in 2027 are left out, but that season's orders count in full.
+
+    SEASON 2027: no orders
+    Species  Size    Premium  No. 1  Saleable  Ordered  Short  Unsold
+    Fir      6-7 ft      200      -       200        -      -     200  200 on assumed growth
+
+    ESTIMATED STOCK IN 2027
+    Block  Species  Planted  Cut  Known dead  Standing  Saleable  Height  Based on
+    A      Fir        1,000  300           2       200       200    6.00  2 trees in 2025
+
+    YEARLY GROWTH AND LOSSES
+    Block  Growth  Source    Loss  Source
+    A        1.00  assumed  0.00%  assumed
+    """)
+}
+
 test "stumps aren't promised" with scenarios {
   rows = Rows {
     ..two_grade_farm(),
@@ -236,6 +262,59 @@ test "a harvest or a write-off first takes the trees that were found gone" with 
 
   asking = "Lot,Fir,6-7 ft,Premium,50,,,\nLot,Pine,6-7 ft,Premium,50,,,"
   expect run_on(rows, "{one_plain_season} --min-trees 50", asking) == success(expected)
+}
+
+test "write-offs cover the sample's dead, and then those found later" with scenarios {
+  rows = Rows {
+    ..two_grade_farm(),
+    harvests: "A,2026,0,250\nA,2027,0,300",
+    samples: walk("A", 2026, "5 5 dead")
+      + walk("A", 2026, "6", row: 2)
+      + walk("A", 2027, "dead", row: 2),
+  }
+
+  expect run_on(rows, one_plain_season) == success("""
+    Seasons that run short: none
+    Unsold trees grow on, and later seasons count on them.
+
+    SEASON 2027: no orders
+    Species  Size    Premium  No. 1  Saleable  Ordered  Short  Unsold
+    Fir      6-7 ft      450      -       450        -      -     450  450 on assumed growth
+
+    ESTIMATED STOCK IN 2027
+    Block  Species  Planted  Cut  Known dead  Standing  Saleable  Height  Based on
+    A      Fir        1,000    -         550       450       450    6.00  3 trees in 2026
+
+    YEARLY GROWTH AND LOSSES
+    Block  Growth  Source    Loss  Source
+    A        1.00  assumed  0.00%  assumed
+    """)
+}
+
+test "the trees that weren't found dead have their own losses in full" with scenarios {
+  rows = Rows {
+    ..two_grade_farm(),
+    samples: walk("A", 2026, "6.5 ".repeat(9))
+      + walk("A", 2026, "5.5", row: 2)
+      + walk("A", 2027, "dead", row: 2),
+  }
+
+  expect run_on(rows, "--seasons 1 --assume-growth 1 --assume-loss 10") == success("""
+    Seasons that run short: none
+    Unsold trees grow on, and later seasons count on them.
+
+    SEASON 2027: no orders
+    Species  Size    Premium  No. 1  Saleable  Ordered  Short  Unsold
+    Fir      7-8 ft      810      -       810        -      -     810  810 on assumed growth
+
+    ESTIMATED STOCK IN 2027
+    Block  Species  Planted  Cut  Known dead  Standing  Saleable  Height  Based on
+    A      Fir        1,000    -           1       810       810    7.50  10 trees in 2026
+
+    YEARLY GROWTH AND LOSSES
+    Block  Growth  Source     Loss  Source
+    A        1.00  assumed  10.00%  assumed
+    """)
 }
 
 test "one row's stumps don't empty a block" with scenarios {
