@@ -1,6 +1,9 @@
-// Small farms for tests.
+// Small farms, rates and lots for tests.
 
 import ./farm { Farm, Files }
+import ./lots { Lot }
+import ./rates { Loss, Rates }
+import ./units { Count, Height, Length }
 
 // Each file's rows, without its header.
 pub data Rows {
@@ -59,4 +62,23 @@ pub fn small_farm() -> Rows {
 // It sells two grades, and its sizes are named in feet.
 pub fn two_grade_farm() -> Rows {
   Rows { grades: "Premium,\nNo. 1,gap\ncull,rot", sizes: "6-7 ft,6,7\n7-8 ft,7,8" }
+}
+
+pub fn assumed_rates(growth: Height, loss: Loss) -> Rates {
+  Rates { growth, growth_source: :assumed, loss, loss_source: :assumed }
+}
+
+// Returns a lot in the first block.
+pub fn fir(trees: Count, height: Length, grade: Size = 0) -> Lot {
+  Lot { block: 0, grade, height, trees }
+}
+
+pub type Few = Int where 0 <= it <= 12
+pub type Bit = Int where 0 <= it <= 1
+pub type AnyGrade = Int where 0 <= it <= 3
+pub type Quarters = Int where 20 <= it <= 33
+pub data DrawnLot { block: Bit, grade: AnyGrade, height: Quarters, trees: Few }
+
+pub fn DrawnLot.to_lot(self) -> Lot {
+  Lot { block: @block, grade: @grade, height: Length.units(25 * @height), trees: @trees }
 }

@@ -1,3 +1,4 @@
+import ./fixtures { assumed_rates }
 import ./rates { Loss }
 
 fn lots_of(counts: [Count], block: Size = 0) -> List<Lot> {
@@ -5,10 +6,6 @@ fn lots_of(counts: [Count], block: Size = 0) -> List<Lot> {
 }
 
 fn counts_of(lots: [Lot]) -> List<Count> { lots.map(lot => lot.trees) }
-
-fn losing(loss: Loss) -> Rates {
-  Rates { growth: 0.75, growth_source: :assumed, loss, loss_source: :assumed }
-}
 
 expect counts_of(scaled(lots_of([1, 1, 1]), 3, 100)) == [33, 34, 33]
 expect counts_of(scaled(lots_of([3, 0, 1]), 4, 1000)) == [750, 0, 250]
@@ -33,13 +30,13 @@ test "cutting empties the lots in the order given, and stops when they run out" 
 
 test "each block loses and grows at its own rates" {
   var stand = lots_of([100, 300]) + lots_of([100], block: 1)
-  pass_year(edit stand, [losing(10), losing(100)])
+  pass_year(edit stand, [assumed_rates(0.75, 10), assumed_rates(0.75, 100)])
   expect counts_of(stand) == [90, 270, 0]
   expect stand[0].height == 5.75
 }
 
 test "a block's losses don't depend on how it's split into lots" (counts: List<Count>, loss: Loss) {
   var stand = lots_of([7]) + lots_of(counts, block: 1)
-  pass_year(edit stand, [losing(loss), losing(loss)])
+  pass_year(edit stand, [assumed_rates(0.75, loss), assumed_rates(0.75, loss)])
   expect counts.sum().mul_div(loss.units, 10_000, :half_up) == counts.sum() - count(stand[1..])
 }

@@ -1,19 +1,10 @@
-import ./fixtures { Rows }
+import ./fixtures { Bit, DrawnLot, Few, Rows, assumed_rates, fir }
 import ./rates { Loss }
-import ./units { Count, Length }
 
 // Block 0 is fir and block 1 is pine. Both grow by 0.5 a year.
 fn three_seasons(orders: Str, stock: [Lot], loss: Loss = 0) -> List<Season> {
   farm = Rows { plantings: "A,Fir,2020,9,\nB,Pine,2020,9,", orders }.farm()
-  Forecast(farm, [losing(loss), losing(loss)], stock, 3).project(farm.orders)
-}
-
-fn losing(loss: Loss) -> Rates {
-  Rates { growth: 0.5, growth_source: :assumed, loss, loss_source: :assumed }
-}
-
-fn fir(trees: Count, height: Length, grade: Size = 0) -> Lot {
-  Lot { block: 0, grade, height, trees }
+  Forecast(farm, List.filled(2, assumed_rates(0.5, loss)), stock, 3).project(farm.orders)
 }
 
 fn filled(seasons: [Season]) -> List<List<Size>> {
@@ -48,12 +39,7 @@ test "a sale doesn't move a rounded death onto other trees of its block" {
   expect filled(seasons)[1] == [9]
 }
 
-type Few = Int where 0 <= it <= 12
-type Bit = Int where 0 <= it <= 1
-type AnyGrade = Int where 0 <= it <= 3
 type SaleGrade = Int where 0 <= it <= 2
-type Quarters = Int where 20 <= it <= 33
-data DrawnLot { block: Bit, grade: AnyGrade, height: Quarters, trees: Few }
 data DrawnOrder { species: Bit, size: Bit, grade: SaleGrade, trees: Few, delay: Bit }
 
 fn project_drawn(
@@ -61,13 +47,7 @@ fn project_drawn(
   drawn_orders: [DrawnOrder],
   loss: Loss = 0,
 ) -> List<Season> {
-  stock = drawn_lots.map(lot => Lot {
-    block: lot.block,
-    grade: lot.grade,
-    height: Length.units(25 * lot.height),
-    trees: lot.trees,
-  })
-
+  stock = drawn_lots.map(lot => lot.to_lot())
   lines = drawn_orders.map(order => {
     product = "{["Fir", "Pine"][order.species]},{["6-7", "7-8"][order.size]}"
     grade = ["Premium", "No. 1", "No. 2"][order.grade]
@@ -139,6 +119,6 @@ test "a lot that sells nothing loses what it would with no orders at all" (
       }
     }
 
-    lots.pass_year(edit uncut, [losing(loss), losing(loss)])
+    lots.pass_year(edit uncut, List.filled(2, assumed_rates(0.5, loss)))
   }
 }

@@ -1,7 +1,6 @@
-import ./fixtures { Rows, requests_header }
+import ./fixtures { Bit, DrawnLot, Few, Rows, assumed_rates, fir, requests_header }
 import ./lots { Lot }
-import ./rates { Loss, Rates }
-import ./units { Count, Length }
+import ./rates { Loss }
 
 // The outlook runs from 2027 to 2029. Blocks 0 and 1 are fir, and grow by 1 and by 0.5 a year.
 fn answers(
@@ -13,16 +12,8 @@ fn answers(
 ) -> List<Promise> {
   farm = Rows { plantings: "A,Fir,2020,9,\nB,Fir,2020,9,", orders: standing }.farm()
   requests = orders.read_requests("requests.csv", "{requests_header}\n{asking}", farm, 3)
-  answer(Forecast(farm, growing(loss), stock, 3), requests, margin)
-}
-
-fn growing(loss: Loss) -> List<Rates> {
-  fast = Rates { growth: 1, growth_source: :assumed, loss, loss_source: :assumed }
-  [fast, Rates { ..fast, growth: 0.5 }]
-}
-
-fn fir(trees: Count, height: Length, grade: Size = 0) -> Lot {
-  Lot { block: 0, grade, height, trees }
+  rates = [assumed_rates(1, loss), assumed_rates(0.5, loss)]
+  answer(Forecast(farm, rates, stock, 3), requests, margin)
 }
 
 fn outcomes(promises: [Promise]) -> List<(Int, Limit?)> {
@@ -63,11 +54,7 @@ test "a margin can take an order above the largest count that a file may have" {
   expect outcomes(promises) == [(500_000_000, :margin)]
 }
 
-type Few = Int where 0 <= it <= 12
-type Bit = Int where 0 <= it <= 1
-type Quarters = Int where 20 <= it <= 31
 type Ahead = Int where 0 <= it <= 2
-data DrawnLot { block: Bit, grade: Bit, height: Quarters, trees: Few }
 data DrawnOrder { size: Bit, grade: Bit, trees: Few, from: Ahead, to: Ahead, least: Few }
 type DrawnOrders = List<DrawnOrder> where it.size <= 4
 
@@ -79,12 +66,11 @@ data Drawn {
   margin: Margin,
 }
 
+// Every lot is of a grade that's ordered, and none has outgrown the sizes, so buyers often compete.
 fn Drawn.stock(self) -> List<Lot> {
-  @lots.sorted_by(lot => lot.block).map(lot => Lot {
-    block: lot.block,
-    grade: lot.grade,
-    height: Length.units(25 * lot.height),
-    trees: 2 * lot.trees,
+  @lots.sorted_by(drawn => drawn.block).map(drawn => {
+    lot = drawn.to_lot()
+    Lot { ..lot, grade: lot.grade % 2, height: min(lot.height, 7.75), trees: 2 * lot.trees }
   })
 }
 
@@ -125,7 +111,8 @@ fn sales_of(prefix: Str, drawn_orders: [DrawnOrder]) -> List<Sale> {
 fn Drawn.rerun(self, sales: [Sale]) -> List<Int> {
   lines = sales.map(sale => sale.order.line(sale.buyer, sale.trees, sale.ahead, sale.ahead))
   farm = Rows { plantings: "A,Fir,2020,9,\nB,Fir,2020,9,", orders: lines.join("\n") }.farm()
-  seasons = Forecast(farm, growing(@loss), @stock(), 3).project(farm.orders)
+  rates = [assumed_rates(1, @loss), assumed_rates(0.5, @loss)]
+  seasons = Forecast(farm, rates, @stock(), 3).project(farm.orders)
   sales.map(sale => {
     fill = seasons[sale.ahead].fills.first_where(fill => fill.order.buyer == sale.buyer)
     Int(fill?.trees else panic("it's due"))

@@ -1,12 +1,11 @@
-import ./fixtures { Rows, walk }
+import ./fixtures { Rows, assumed_rates, walk }
 import ./rates { Loss }
 import ./samples { Status }
 
 // Every block grows by 1 a year.
 fn stocks_of(rows: Rows, loss: Loss = 0) -> List<Stock> {
   farm = rows.farm()
-  assumed = Rates { growth: 1, growth_source: :assumed, loss, loss_source: :assumed }
-  estimate(farm, List.filled(farm.blocks.all.size, assumed))
+  estimate(farm, List.filled(farm.blocks.all.size, assumed_rates(1, loss)))
 }
 
 // Lists the grade, height and trees of each lot that has any.
