@@ -36,13 +36,16 @@ pub fn Rows.farm(self) -> Farm { Farm.read(@files(), 2027) }
 pub fn walk(block: Str, year: Int, notes: Str, row: Int = 1) -> Text {
   var lines = ""
   for tree, note in notes.words().list() {
-    if note == "-" { continue }
-    (height, defects) = note.cut(':')
-    cells = if note == "dead" or note == "cut" { "{note},," } else { ",{height},{defects else ""}" }
-    lines.add("{block},{year},{row},{tree},{cells}\n")
+    if note != "-" { lines.add("{sample_line(block, year, row, tree, note)}\n") }
   }
 
   lines
+}
+
+pub fn sample_line(block: Str, year: Int, row: Int, tree: Int, note: Str) -> Text {
+  (height, defects) = note.cut(':')
+  cells = if note == "dead" or note == "cut" { "{note},," } else { ",{height},{defects else ""}" }
+  "{block},{year},{row},{tree},{cells}"
 }
 
 // Returns the walks of 2026 and 2027, for trees that grew by 1 to the heights in the notes.

@@ -1,4 +1,4 @@
-import ./fixtures { Rows, assumed_rates, walk }
+import ./fixtures { Rows, assumed_rates, sample_line, walk }
 import ./rates { Loss }
 import ./samples { Status }
 
@@ -48,7 +48,7 @@ test "an older sample grows and suffers losses until the first season" {
   expect stocks_of(Rows { samples: walk("A", 2025, "4") }, 10)[0].summary() == [(0, 6, 810)]
 }
 
-test "a harvest since the sample took the tallest trees that weren't culls" {
+test "a harvest since the sample takes the saleable trees first, from the tallest down" {
   rows = Rows { samples: walk("A", 2026, "5 6 7:gap 8:rot"), harvests: "A,2026,300," }
   expect stocks_of(rows)[0].summary() == [(0, 6, 250), (0, 7, 200), (3, 9, 250)]
 }
@@ -189,46 +189,55 @@ test "borrowed grades count every measured tree once, in whichever block" {
 
 expect stocks_of(Rows { samples: walk("A", 2027, "dead") }) fails NothingMeasured {}
 
-type Fate = lives | dies | is_cut
 type Feet = Int where 0 <= it <= 9
+type SampleYear = Int where 2024 <= it <= 2027
 type PastYear = Int where 2023 <= it <= 2026
 type Hundreds = Int where 0 <= it <= 5
 
-// A tree that dies or is cut does so after the walk in `until`.
+// A sampled tree. Each test lays out its own walks, from the fields that it needs.
 data DrawnTree {
   height: Feet,
-  has_gap: Bool,
-  fate: Fate,
-  until: PastYear,
+  has_defect: Bool,
+  found: Status,  // It's alive until the walk in `year`, which finds it as this.
+  year: SampleYear,
+  skipped: [Bool; 4],  // For each year's walk, from 2024 on.
   is_in_row_2: Bool,
-  skipped: [Bool; 4],
+  is_recorded: Bool,  // Once it's gone, it's in harvests.csv.
 }
 
-fn DrawnTree.line(self, place: Int, year: Int) -> Text {
-  cells = if @fate is :lives or year <= @until {
-    ",{@height},{if @has_gap { "gap" } else { "" }}"
-  } else if @fate is :dies {
-    "dead,,"
-  } else {
-    "cut,,"
-  }
+fn DrawnTree.status_in(self, year: Int) -> Status {
+  if year < @year { :alive } else { @found }
+}
 
-  "A,{year},{if @is_in_row_2 { 2 } else { 1 }},{place},{cells}"
+// These are for tests that need trees to be alike more often, or to be measured in 2025 first.
+fn DrawnTree.height_from_3_to_6(self) -> Int { 3 + @height % 4 }
+fn DrawnTree.year_after_2025(self) -> Int { 2026 + @year % 2 }
+
+// Returns the note for `walk` that measures it at this height.
+fn DrawnTree.note(self, height: Int, defect: Str = "gap") -> Text {
+  if @has_defect { "{height}:{defect}" } else { "{height}" }
+}
+
+// Returns the line of samples.csv that lists it in this year, without a line break.
+fn DrawnTree.line(self, place: Int, year: Int) -> Text {
+  status = @status_in(year)
+  note = if status is :alive { @note(@height) } else { "{status.name}" }
+  sample_line("A", year, if @is_in_row_2 { 2 } else { 1 }, place, note)
 }
 
 test "a block whose every tree was inspected is estimated exactly" (trees: List<DrawnTree>) {
-  living = trees.filter(tree => tree.fate is :lives)
+  living = trees.filter(tree => tree.found is :alive)
   if living.is_empty() { return }
   stock = stocks_of(Rows {
     plantings: "A,Fir,2020,{trees.size},",
-    harvests: "A,2026,{trees.count(tree => tree.fate is :is_cut)},",
+    harvests: "A,2026,{trees.count(tree => tree.found is :cut)},",
     samples: List.filled_by(trees.size, at => trees[at].line(at, 2027)).join("\n"),
   })[0]
 
   expect lots.count(stock.lots) == living.size
   for lot in stock.lots {
     expect lot.trees == living.count(
-      tree => 100 * tree.height == lot.height.units and tree.has_gap == (lot.grade == 1)
+      tree => 100 * tree.height == lot.height.units and tree.has_defect == (lot.grade == 1)
     )
   }
 }
@@ -244,7 +253,7 @@ test "patchy samples stay within the records, whatever the order of their lines"
     for year in 2024..=2027 {
       if tree.skipped[year - 2024] { continue }
       lines.push(tree.line(at, year))
-      if tree.fate is :dies and year > tree.until { seen_dead.add(at) }
+      if tree.status_in(year) is :dead { seen_dead.add(at) }
     }
   }
 
@@ -255,10 +264,9 @@ test "patchy samples stay within the records, whatever the order of their lines"
 }
 
 type Few = Int where 0 <= it <= 3
-data InspectedTree { height: Feet, is_cull: Bool }
 
 test "a tree that was cut since its block was inspected is never offered again" (
-  trees: List<InspectedTree>,
+  trees: List<DrawnTree>,
   inspected: PastYear,
   cuts: [Few; 5],
 ) {
@@ -267,8 +275,9 @@ test "a tree that was cut since its block was inspected is never offered again" 
   for year in inspected..=2027 {
     for _ in 0..cuts[year - 2023] {
       at = field.find_max_by(tree => {
-        is_saleable = not tree.is_cull and 6 <= tree.height + year - inspected < 8
-        (is_saleable, not tree.is_cull, tree.height)
+        is_cull = tree.has_defect
+        is_saleable = not is_cull and 6 <= tree.height + year - inspected < 8
+        (is_saleable, not is_cull, tree.height)
       }) else break
 
       _ = field.remove(at)
@@ -276,24 +285,24 @@ test "a tree that was cut since its block was inspected is never offered again" 
     }
   }
 
-  notes = trees.map(tree => "{tree.height}{if tree.is_cull { ":rot" } else { "" }}")
+  notes = trees.map(tree => tree.note(tree.height, "rot"))
   samples = walk("A", inspected, notes.join(" "))
   stock = stocks_of(Rows { plantings: "A,Fir,2020,{trees.size},", harvests, samples })[0]
   expect lots.count(stock.lots) == field.size
   for lot in stock.lots {
     expect lot.trees == field.count(
       tree => 100 * (tree.height + 2027 - inspected) == lot.height.units
-        and tree.is_cull == (lot.grade == 3)
+        and tree.has_defect == (lot.grade == 3)
     )
   }
 }
 
 test "recording a sale takes just trees that were on offer, and the tallest of them" (
-  trees: List<InspectedTree>,
+  trees: List<DrawnTree>,
   measured: PastYear,
   drawn: Size,
 ) {
-  notes = trees.map(tree => "{tree.height}{if tree.is_cull { ":rot" } else { "" }}")
+  notes = trees.map(tree => tree.note(tree.height, "rot"))
   rows = Rows { samples: walk("A", measured, "{measured - 2021} {notes.join(" ")}") }
   farm = rows.farm()
   var unsold = copy stocks_of(rows)[0].lots
@@ -309,45 +318,42 @@ test "recording a sale takes just trees that were on offer, and the tallest of t
   expect stocks_of(Rows { ..rows, harvests: "A,2027,{sold}," })[0].lots == unsold
 }
 
-// A tree that was alive in 2025, and met its fate before the walk of 2027.
-type Outcome = standing | stump | dead | written_off_in_2026 | written_off_in_2027
-
-table note_of(outcome: Outcome) -> Str {
-  :standing => "6"
-  :stump    => "cut"
-  else      => "dead"
+// Every tree is alive in 2025, and has met its fate by 2027.
+fn two_walks(row: [DrawnTree]) -> Text {
+  notes = row.map(tree => if tree.found is :alive { "6" } else { tree.found.name })
+  walk("A", 2025, "4 ".repeat(row.size)) + walk("A", 2027, notes.join(" "))
 }
 
-fn two_walks(row: [Outcome]) -> Text {
-  walk("A", 2025, "4 ".repeat(row.size)) + walk("A", 2027, row.map(note_of).join(" "))
+fn written_off_in(year: Int, row: [DrawnTree]) -> Int {
+  row.count(tree => tree.found is :dead and tree.is_recorded and tree.year_after_2025() == year)
 }
 
 type RowCount = Int where 1 <= it <= 100
 
 test "a block whose rows are all alike is estimated exactly, whenever its dead are written off" (
-  row: List<Outcome>,
+  row: List<DrawnTree>,
   rows: RowCount,
   sold: Size,
 ) {
-  living = rows * row.count(tree => tree is :standing)
+  living = rows * row.count(tree => tree.found is :alive)
   if living == 0 { return }
   cut = sold % (living + 1)
   stock = stocks_of(Rows {
     plantings: "A,Fir,2020,{rows * row.size},",
     samples: two_walks(row),
-    harvests: "A,2026,,{rows * row.count(tree => tree is :written_off_in_2026)}\n"
-      + "A,2027,{cut},{rows * row.count(tree => tree is :written_off_in_2027)}",
+    harvests: "A,2026,,{rows * written_off_in(2026, row)}\n"
+      + "A,2027,{cut},{rows * written_off_in(2027, row)}",
   })[0]
 
   expect lots.count(stock.lots) == living - cut
 }
 
 test "writing off deaths that the samples took off lowers an estimate only to its ceiling" (
-  row: List<Outcome>,
+  row: List<DrawnTree>,
   unsampled: u8,
   drawn: [u16; 4],
 ) {
-  if not row.has(:standing) { return }
+  if not row.any(tree => tree.found is :alive) { return }
   planted = row.size + unsampled
   cut_before = drawn[0] % (planted + 1)
   dead_before = drawn[1] % (planted - cut_before + 1)
@@ -359,7 +365,7 @@ test "writing off deaths that the samples took off lowers an estimate only to it
   }
 
   before = stocks_of(rows)[0]
-  share = (2 * planted * row.count(tree => note_of(tree) == "dead") + row.size) / (2 * row.size)
+  share = (2 * planted * row.count(tree => tree.found is :dead) + row.size) / (2 * row.size)
   most = min(max(share, before.known_dead), planted - cut_before - cut_since) - dead_before
   for dead in [most, drawn[3] % (most + 1)] {
     after = stocks_of(Rows { ..rows, harvests: "{rows.harvests}\nA,2027,,{dead}" })[0]
@@ -370,9 +376,9 @@ test "writing off deaths that the samples took off lowers an estimate only to it
 
 test "a block whose sampled trees are all dead or cut has no stock" (trees: List<DrawnTree>) {
   var lines = List<Text>()
-  for at, tree in trees.filter(tree => tree.fate is not :lives) {
+  for at, tree in trees.filter(tree => tree.found is not :alive) {
     for year in 2024..=2027 {
-      if year == tree.until + 1 or not tree.skipped[year - 2024] { lines.push(tree.line(at, year)) }
+      if year == tree.year or not tree.skipped[year - 2024] { lines.push(tree.line(at, year)) }
     }
   }
 
@@ -384,19 +390,13 @@ test "a block whose sampled trees are all dead or cut has no stock" (trees: List
   expect lots.count(stock.lots) == if lines.is_empty() { 1001 } else { 0 }
 }
 
-type SampleYear = Int where 2024 <= it <= 2027
-type Tall = Int where 3 <= it <= 6
-
-// It's in a row of its own, which is walked in each year up to `last` that isn't skipped. It's
-// alive until that last walk, which finds it as `found`. Its height is that of 2024.
-data RowTree { height: Tall, has_gap: Bool, found: Status, last: SampleYear, skipped: [Bool; 3] }
-
-fn RowTree.is_measured_in(self, year: Int) -> Bool {
-  if year < @last { not @skipped[year - 2024] } else { year == @last and @found is :alive }
+// In a DrawnBlock, each tree is in a row of its own, which isn't walked after the tree's `year`.
+fn DrawnTree.is_measured_in(self, year: Int) -> Bool {
+  if year < @year { not @skipped[year - 2024] } else { year == @year and @found is :alive }
 }
 
 // Block A has each year's cut and dead from 2023 on. B is there to lend it grades.
-data DrawnBlock { trees: List<RowTree>, records: [(u8, u8); 5], unrecorded: u16 }
+data DrawnBlock { trees: List<DrawnTree>, records: [(u8, u8); 5], unrecorded: u16 }
 
 fn DrawnBlock.planted(self) -> Int {
   @trees.size + @records.sum(((cut, dead)) => Int(cut) + dead) + @unrecorded
@@ -406,12 +406,12 @@ fn DrawnBlock.rows(self) -> Rows {
   var harvests = "", lines = walk("B", 2027, "6")
   for at, (cut, dead) in @records { harvests += "A,{2023 + at},{cut},{dead}\n" }
   for row, tree in @trees {
-    for year in 2024..=tree.last {
-      note = "{tree.height + year - 2024}{if tree.has_gap { ":gap" } else { "" }}"
+    for year in 2024..=tree.year {
+      note = tree.note(tree.height_from_3_to_6() + year - 2024)
       if tree.is_measured_in(year) { lines += walk("A", year, note, row) }
     }
 
-    if tree.found is not :alive { lines += walk("A", tree.last, tree.found.name, row) }
+    if tree.found is not :alive { lines += walk("A", tree.year, tree.found.name, row) }
   }
 
   Rows { plantings: "A,Fir,2020,{@planted()},\nB,Fir,2020,1,", harvests, samples: lines }
@@ -440,7 +440,7 @@ test "more trees cut in the first season lower the stock by just that many" (
 }
 
 test "a block rests on the last year that measured a tree still standing, and keeps those trees" (
-  trees: List<RowTree>,
+  trees: List<DrawnTree>,
   unrecorded: u16,
 ) {
   stock = stocks_of(DrawnBlock { trees, records: [(0, 0); 5], unrecorded }.rows())[0]
@@ -454,20 +454,16 @@ test "a block rests on the last year that measured a tree still standing, and ke
   }
 }
 
-// It was measured in 2025. If it's gone, it was found so in 2026 or 2027, and may be in the
-// records.
-data MeasuredTree { height: Tall, has_gap: Bool, found: Status, is_late: Bool, is_recorded: Bool }
-
 test "trees that are found gone take just their own kind with them, and only once" (
-  row: List<MeasuredTree>,
+  row: List<DrawnTree>,
   rows: RowCount,
 ) {
   if row.is_empty() { return }
   var harvests = "", lines = ""
   for at, tree in row {
-    lines += walk("A", 2025, "{tree.height}{if tree.has_gap { ":gap" } else { "" }}", at)
+    lines += walk("A", 2025, tree.note(tree.height_from_3_to_6()), at)
     if tree.found is :alive { continue }
-    year = if tree.is_late { 2027 } else { 2026 }
+    year = tree.year_after_2025()
     lines += walk("A", year, tree.found.name, at)
     if not tree.is_recorded { continue }
     harvests += if tree.found is :cut {
@@ -484,7 +480,8 @@ test "trees that are found gone take just their own kind with them, and only onc
   for lot in stock.lots {
     expect lot.trees
       == rows * living.count(
-        tree => 100 * (tree.height + 2) == lot.height.units and tree.has_gap == (lot.grade == 1)
+        tree => 100 * (tree.height_from_3_to_6() + 2) == lot.height.units
+          and tree.has_defect == (lot.grade == 1)
       )
   }
 }
