@@ -6,11 +6,11 @@ import system
 import time
 import ./farm { Farm, Files }
 import ./misleading
-import ./orders { Request }
 import ./outlook { Forecast }
 import ./promises { Margin }
 import ./rates { Loss, MinTrees, Policy, TooFewTrees }
 import ./report
+import ./requests { Request }
 import ./rounding { Step }
 import ./sheet { Mistake }
 import ./stock { NothingMeasured }
@@ -92,7 +92,7 @@ fn read_file(folder: Path, name: Str) -> Text { sheet.text_of(name, io.read("{fo
 
 fn read_requests(file: cli.File, records: Farm, seasons: Seasons) -> List<Request> {
   text = sheet.text_of(file.text(), io.read(file.path()))
-  orders.read_requests(file.text(), text, records, seasons)
+  requests.read(file.text(), text, records, seasons)
 }
 
 fn too_few_message(few: TooFewTrees) -> Text {

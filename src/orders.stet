@@ -1,8 +1,7 @@
-// The buyers' standing orders, and what they're asking for on top of them.
+// The buyers' standing orders.
 
 import csv
 import ./blocks { Blocks }
-import ./farm { Farm }
 import ./grading { Grade, Grades, Sizes }
 import ./sheet { BadRow, Name }
 import ./units { Count, Year }
@@ -28,7 +27,7 @@ pub fn Order.is_due_after(self, season: Int) -> Bool {
 
 pub fn Order.for_trees(self, trees: Size) -> Order { Order { ..self, trees } }
 
-data OrderRow {
+pub data OrderRow {
   buyer: Name,
   species: Name,
   size: Name,
@@ -49,7 +48,8 @@ pub fn read(text: Str, blocks: Blocks, grades: Grades, sizes: Sizes) -> List<Ord
   orders
 }
 
-fn order_of(row: OrderRow, blocks: Blocks, grades: Grades, sizes: Sizes) -> Order {
+// Checks a row against the farm's species, grades and sizes.
+pub fn order_of(row: OrderRow, blocks: Blocks, grades: Grades, sizes: Sizes) -> Order {
   species = blocks.find_species(row.species)
     else fail BadRow { reason: "the species \"{row.species}\" isn't in plantings.csv" }
   size = sizes.find(row.size)
@@ -69,48 +69,4 @@ fn order_of(row: OrderRow, blocks: Blocks, grades: Grades, sizes: Sizes) -> Orde
     first: row.first,
     last: row.last,
   }
-}
-
-pub data Request {
-  order: Order,
-  least: Count,  // The fewest trees that the buyer would take in a season.
-} where least <= order.trees
-
-data RequestRow {
-  buyer: Name,
-  species: Name,
-  size: Name,
-  grade: Name,
-  trees: Count,
-  first: Year?,
-  last: Year?,
-  least: Count?,
-}
-
-RequestRow is csv.Csv
-
-// The outlook has this many seasons.
-pub fn read_requests(file: Str, text: Str, farm: Farm, seasons: Size) -> List<Request> {
-  start = farm.blocks.season
-  end = start + seasons - 1
-  var requests = List<Request>()
-  sheet.each_row<RequestRow>(file, text, (row, _) => {
-    RequestRow { buyer, species, size, grade, trees, first, last, .. } = row
-    order_row = OrderRow { buyer, species, size, grade, trees, first, last }
-    order = order_of(order_row, farm.blocks, farm.grades, farm.sizes)
-    least = row.least else 0
-    if least > trees {
-      fail BadRow { reason: "\"least\" can't be more than \"trees\"" }
-    }
-
-    for year in [first else start, last else start] {
-      if year < start or year > end {
-        fail BadRow { reason: "{year} is outside the outlook's seasons, {start} to {end}" }
-      }
-    }
-
-    requests.push(Request { order, least })
-  })
-
-  requests
 }

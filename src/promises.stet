@@ -3,8 +3,9 @@
 part proofs/promises
 
 import ./lots { Lot }
-import ./orders { Order, Request }
+import ./orders { Order }
 import ./outlook { Fill, Forecast, Season, are_at_most, is_outlook_of }
+import ./requests { Request }
 
 pub type Margin = Int where 0 <= it <= 100  // In percent.
 

@@ -11,9 +11,9 @@ fn answers(
   margin: Margin = 0,
 ) -> List<Promise> {
   farm = Rows { plantings: "A,Fir,2020,9,\nB,Fir,2020,9,", orders: standing }.farm()
-  requests = orders.read_requests("requests.csv", "{requests_header}\n{asking}", farm, 3)
+  asked = requests.read("requests.csv", "{requests_header}\n{asking}", farm, 3)
   rates = [assumed_rates(1, loss), assumed_rates(0.5, loss)]
-  answer(Forecast(farm, rates, stock, 3), requests, margin)
+  answer(Forecast(farm, rates, stock, 3), asked, margin)
 }
 
 fn outcomes(promises: [Promise]) -> List<(Int, Limit?)> {
