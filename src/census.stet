@@ -7,15 +7,15 @@ import ./units { Count, Year }
 pub data Census {
   known_cut: Int,
   known_dead: Int,
+  ceiling: Count,
   dead: Int,  // All that were taken off as dead, whether known or only likely.
   standing: Count,
 }
 
-// The trees planted, less those that either the records or the samples show to be cut or dead.
-pub spec fn ceiling(planted: Int, harvests: [Harvest], trees: [Tree]) -> Int {
-  cut = max(harvests.sum(harvest => harvest.cut), trees.count(tree => tree.status == :cut))
-  dead = max(harvests.sum(harvest => harvest.dead), trees.count(tree => tree.status == :dead))
-  max(planted - cut - dead, 0)
+// The most trees that a block may be said to have. A cleared dead tree may also be recorded as cut,
+// so the two can outnumber the planting.
+pub spec fn ceiling_of(planted: Int, known_cut: Int, known_dead: Int) -> Int {
+  max(planted - known_cut - known_dead, 0)
 }
 
 // `known` covers the recorded trees and the sampled ones, which may be the same trees, and no
@@ -55,8 +55,8 @@ spec fn is_apart_from(years: Set<Year>, tree: Tree) -> Bool {
 
 // `surveyed` is the year of the block's latest measurements.
 pub fn of_block(planted: Count, harvests: [Harvest], trees: [Tree], surveyed: Year) -> Census {
-  claim result.standing <= ceiling(planted, harvests, trees)
-  claim result.standing <= max(planted - result.known_cut - result.known_dead, 0)
+  claim result.ceiling == ceiling_of(planted, result.known_cut, result.known_dead)
+  claim result.standing <= result.ceiling
   claim is_from_both(result.known_cut, harvests.sum(harvest => harvest.cut), trees, :cut)
   claim is_from_both(result.known_dead, harvests.sum(harvest => harvest.dead), trees, :dead)
   claim covers_all_gone(result.known_cut, harvests, trees, :cut, harvest => harvest.cut)
@@ -87,14 +87,12 @@ pub fn of_block(planted: Count, harvests: [Harvest], trees: [Tree], surveyed: Ye
   // Any harvest that no walk has followed may have taken the trees that were seen alive.
   cut_unseen = cut_since(harvests, samples.last_finding(trees) else surveyed)
   likely = max(planted - likely_cut - likely_dead, max(seen_alive - cut_unseen, 0))
-
-  // A tree that the samples call dead may be in the records as cut, so this can be negative.
-  possible = planted - known_cut - known_dead
-  standing = min(likely, max(possible, 0))
+  ceiling = max(planted - known_cut - known_dead, 0)
+  standing = min(likely, ceiling)
 
   // This is less than the likely dead if those would leave no room for the trees seen alive.
   dead = max(planted - likely_cut - standing, known_dead)
-  Census { known_cut, known_dead, dead, standing }
+  Census { known_cut, known_dead, ceiling, dead, standing }
 }
 
 // The trees in a year's record that no sampled tree has been matched to.

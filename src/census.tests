@@ -8,9 +8,10 @@ fn census(harvests: Str, samples: Str) -> Census {
 
 test "the cut and the dead are each the larger of the records and the sample's share" {
   row = walk("A", 2026, "6 6 6 6 6 6 6 dead cut cut")
-  expect census("", row) == Census { known_cut: 2, known_dead: 1, dead: 100, standing: 700 }
+  expect census("", row)
+    == Census { known_cut: 2, known_dead: 1, ceiling: 997, dead: 100, standing: 700 }
   expect census("A,2025,150,50", row)
-    == Census { known_cut: 150, known_dead: 50, dead: 100, standing: 700 }
+    == Census { known_cut: 150, known_dead: 50, ceiling: 800, dead: 100, standing: 700 }
   expect census("A,2025,300,50", row).standing == 600
   expect census("A,2025,150,250", row).standing == 550
   expect census("A,2025,150,250", "").standing == 600

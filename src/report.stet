@@ -128,7 +128,7 @@ fn stock_section(farm: Farm, stocks: [Stock], step: Step) -> Text {
   for at, block in farm.blocks.all {
     estimate = stocks[at]
     species = farm.blocks.species[block.species]
-    shown = rounding.of_block(farm, block, estimate, step)
+    shown = rounding.of_block(farm, estimate, step)
     rows.push([
       block.name,
       species,

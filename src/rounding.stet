@@ -1,6 +1,5 @@
 // Puts a block's stock in round numbers for the stock table. Nothing is worked out from them.
 
-import ./blocks { Block }
 import ./farm { Farm }
 import ./lots { Lot }
 import ./outlook
@@ -11,34 +10,25 @@ pub type Step = Int where 1 <= it <= 1000
 
 pub data Figures { standing: Int, saleable: Int }
 
-pub fn of_block(farm: Farm, block: Block, estimate: Stock, step: Step) -> Figures {
-  proved require lots.total(estimate.lots) <= trees_left(block, estimate)
-
-  spec left = trees_left(block, estimate)
-  claim is_rounded(result.standing, lots.total(estimate.lots), step, left)
-  claim is_rounded(result.saleable, saleable_trees(farm, estimate.lots), step, left)
+pub fn of_block(farm: Farm, estimate: Stock, step: Step) -> Figures {
+  proved require lots.total(estimate.lots) <= estimate.ceiling
+  claim is_rounded(result.standing, lots.total(estimate.lots), step, estimate.ceiling)
+  claim is_rounded(result.saleable, saleable_trees(farm, estimate.lots), step, estimate.ceiling)
 
   // Nobody is shown trees that the records say are gone, or more to sell than are standing.
-  claim 0 <= result.saleable <= result.standing <= left
+  claim 0 <= result.saleable <= result.standing <= estimate.ceiling
 
-  // A cleared dead tree may also be recorded as cut, so the two can outnumber the planting.
-  ceiling = max(block.planted - estimate.known_cut - estimate.known_dead, 0)
   saleable = estimate.lots.filter(lot => outlook.product_of(farm, lot) is not none)
   Figures {
-    standing: to_multiple(lots.count(estimate.lots), step, ceiling),
-    saleable: to_multiple(lots.count(saleable), step, ceiling),
+    standing: to_multiple(lots.count(estimate.lots), step, estimate.ceiling),
+    saleable: to_multiple(lots.count(saleable), step, estimate.ceiling),
   }
 }
 
 // Every block's unrounded stock is within its ceiling, as `stock.estimate` leaves it.
 pub spec fn can_round(farm: Farm, stocks: [Stock]) -> Bool {
-  stocks.size == farm.blocks.all.size and every at, block in farm.blocks.all {
-    lots.total(stocks[at].lots) <= trees_left(block, stocks[at])
-  }
-}
-
-spec fn trees_left(block: Block, estimate: Stock) -> Int {
-  max(block.planted - estimate.known_cut - estimate.known_dead, 0)
+  stocks.size == farm.blocks.all.size
+    and every at, block in farm.blocks.all { stock.is_within_ceiling(stocks[at], block) }
 }
 
 // `shown` is a multiple of `step`, less than a step away from `trees`. It's the nearest one, with

@@ -20,6 +20,7 @@ pub data Stock {
   surveyed: Year,  // Heights after this year rest on the growth rate.
   known_cut: Int,
   known_dead: Int,
+  ceiling: Count,  // The trees planted, less those two.
 }
 
 // No living tree was sampled on the whole farm, so nothing is known of its grades.
@@ -68,9 +69,14 @@ pub fn estimate(farm: Farm, rates: [Rates]) -> List<Stock> {
   stocks
 }
 
+pub spec fn is_within_ceiling(stock: Stock, block: Block) -> Bool {
+  stock.ceiling == census.ceiling_of(block.planted, stock.known_cut, stock.known_dead)
+    and lots.total(stock.lots) <= stock.ceiling
+}
+
+// The same, and its known cut and dead leave out no tree that the records or the samples show.
 spec fn is_within_records(stock: Stock, block: Block, trees: [Tree]) -> Bool {
-  lots.total(stock.lots) <= census.ceiling(block.planted, block.harvests, trees)
-    and lots.total(stock.lots) <= max(block.planted - stock.known_cut - stock.known_dead, 0)
+  is_within_ceiling(stock, block)
     and census.covers_all_gone(stock.known_cut, block.harvests, trees, :cut, harvest => harvest.cut)
     and census.covers_all_gone(
       stock.known_dead,
@@ -88,7 +94,7 @@ spec fn takes_deaths_off_once(stock: Stock, block: Block, trees: [Tree], season:
   if any tree in trees { tree.status_year > season } { return true }
   earlier = block.harvests.filter(harvest => harvest.year < season)
   before = census.of_block(block.planted, earlier, trees, season)
-  lots.total(stock.lots) == min(before.standing, max(block.planted - stock.known_dead, 0))
+  lots.total(stock.lots) == min(before.standing, stock.ceiling)
 }
 
 spec fn is_latest_with_living(year: Year, trees: [Tree]) -> Bool {
@@ -259,6 +265,7 @@ fn estimate_block(farm: Farm, at: Size, survey: Survey, rates: [Rates]) -> Stock
     surveyed: survey.year,
     known_cut: now.known_cut,
     known_dead: now.known_dead,
+    ceiling: now.ceiling,
   }
 }
 
