@@ -2,7 +2,6 @@
 
 import unicode { Align }
 import ./farm { Farm }
-import ./lots { Lot }
 import ./orders { Order }
 import ./outlook { Forecast, Season }
 import ./promises { Limit, Margin, Promise }
@@ -137,7 +136,7 @@ fn stock_section(farm: Farm, stocks: [Stock], step: Step) -> Text {
       number(estimate.known_dead),
       number(shown.standing),
       number(shown.saleable),
-      mean_height(estimate.lots),
+      estimate.mean_height().map(height => height.to_fixed(2)) else "-",
       basis_label(estimate, farm.samples[at], species),
     ])
   }
@@ -145,14 +144,6 @@ fn stock_section(farm: Farm, stocks: [Stock], step: Step) -> Text {
   var heading = "ESTIMATED STOCK IN {farm.blocks.season}"
   if step > 1 { heading += ", rounded to {step.with_commas()} trees" }
   heading + "\n" + columns(rows, names: 2, numbers: 6)
-}
-
-fn mean_height(stand: [Lot]) -> Text {
-  trees = lots.count(stand)
-  if trees == 0 { return "-" }
-  var hundredths = 0.0  // An Int could overflow.
-  for lot in stand { hundredths += F64(lot.height.units) * F64(lot.trees) }
-  (hundredths / F64(100 * trees)).to_fixed(2)
 }
 
 fn basis_label(estimate: Stock, sampled: [Tree], species: Str) -> Text {

@@ -1,8 +1,7 @@
 // Puts a block's stock in round numbers for the stock table. Nothing is worked out from them.
 
 import ./farm { Farm }
-import ./lots { Lot }
-import ./outlook
+import ./lots
 import ./stock { Stock }
 
 // The number of trees that each figure is a multiple of.
@@ -13,15 +12,14 @@ pub data Figures { standing: Int, saleable: Int }
 pub fn of_block(farm: Farm, estimate: Stock, step: Step) -> Figures {
   proved require lots.total(estimate.lots) <= estimate.ceiling
   claim is_rounded(result.standing, lots.total(estimate.lots), step, estimate.ceiling)
-  claim is_rounded(result.saleable, saleable_trees(farm, estimate.lots), step, estimate.ceiling)
+  claim is_rounded(result.saleable, stock.saleable_trees(estimate, farm), step, estimate.ceiling)
 
   // Nobody is shown trees that the records say are gone, or more to sell than are standing.
   claim 0 <= result.saleable <= result.standing <= estimate.ceiling
 
-  saleable = estimate.lots.filter(lot => outlook.product_of(farm, lot) is not none)
   Figures {
-    standing: to_multiple(lots.count(estimate.lots), step, estimate.ceiling),
-    saleable: to_multiple(lots.count(saleable), step, estimate.ceiling),
+    standing: to_multiple(estimate.standing(), step, estimate.ceiling),
+    saleable: to_multiple(estimate.saleable(farm), step, estimate.ceiling),
   }
 }
 
@@ -38,10 +36,6 @@ spec fn is_rounded(shown: Int, trees: Int, step: Step, ceiling: Int) -> Bool {
     and -step < shown - trees < step
     and 2 * (shown - trees) <= step
     and (2 * (trees - shown) < step or shown + step > ceiling)
-}
-
-spec fn saleable_trees(farm: Farm, stand: [Lot]) -> Int {
-  stand.sum(lot => if outlook.product_of(farm, lot) is none { 0 } else { lot.trees })
 }
 
 // Returns the nearest multiple, with halves going up, or the one below if that's over the ceiling.

@@ -23,6 +23,28 @@ pub data Stock {
   ceiling: Count,  // The trees planted, less those two.
 }
 
+pub fn Stock.standing(self) -> Int { lots.count(@lots) }
+
+pub fn Stock.saleable(self, farm: Farm) -> Int {
+  claim result == saleable_trees(self, farm)
+  claim 0 <= result <= lots.total(@lots)
+
+  lots.count(@lots.filter(lot => outlook.product_of(farm, lot) is not none))
+}
+
+pub spec fn saleable_trees(stock: Stock, farm: Farm) -> Int {
+  stock.lots.sum(lot => if outlook.product_of(farm, lot) is none { 0 } else { lot.trees })
+}
+
+// Returns none if no tree is standing.
+pub fn Stock.mean_height(self) -> F64? {
+  trees = @standing()
+  if trees == 0 { return none }
+  var hundredths = 0.0  // An Int could overflow.
+  for lot in @lots { hundredths += F64(lot.height.units) * F64(lot.trees) }
+  hundredths / F64(100 * trees)
+}
+
 // No living tree was sampled on the whole farm, so nothing is known of its grades.
 pub data NothingMeasured {}
 

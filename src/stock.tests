@@ -417,7 +417,8 @@ fn DrawnBlock.rows(self) -> Rows {
   Rows { plantings: "A,Fir,2020,{@planted()},\nB,Fir,2020,1,", harvests, samples: lines }
 }
 
-fn Stock.saleable(self) -> Int {
+// A model of `Stock.saleable`, for the fixture's grades and sizes.
+fn Stock.fit_to_sell(self) -> Int {
   lots.count(@lots.filter(lot => lot.grade < 3 and 6 <= lot.height < 8))
 }
 
@@ -435,7 +436,9 @@ test "more trees cut in the first season lower the stock by just that many" (
     expect lots.count(after.lots) == max(lots.count(before.lots) - more, 0)
 
     // A write-off would fall evenly on whatever the harvest left.
-    if block.records[4].1 == 0 { expect after.saleable() == max(before.saleable() - more, 0) }
+    if block.records[4].1 == 0 {
+      expect after.fit_to_sell() == max(before.fit_to_sell() - more, 0)
+    }
   }
 }
 
