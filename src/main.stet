@@ -74,7 +74,9 @@ fn run(options: Options) -> Text {
   requests = asked else return usual
   margin = options.margin else 0
   made = promises.answer(forecast, requests, margin)
-  usual + "\n" + report.answer(forecast, stocks, made, margin)
+  labeled = promises.labels_of(forecast, stocks, made)
+  last_season = first_season + options.seasons - 1
+  usual + "\n" + report.answer(records, made, labeled, margin, last_season)
 }
 
 fn read_files(folder: Path) -> Files {

@@ -2,10 +2,11 @@
 
 part proofs/promises
 
-import ./lots { Lot }
+import ./labels { Labels }
 import ./orders { Order }
 import ./outlook { Fill, Forecast, Season, are_at_most, is_outlook_of }
 import ./requests { Request }
+import ./stock { Stock }
 
 pub type Margin = Int where 0 <= it <= 100  // In percent.
 
@@ -86,14 +87,20 @@ spec fn keeps(before: [Fill], after: [Fill]) -> Bool {
   }
 }
 
-// Returns the trees that each promise gets once all of them are made. That can differ from what it
+// Labels the trees that each promise gets once all of them are made. Those can differ from what it
 // would get alone, since a later promise may be for an earlier season.
-pub fn lots_of(forecast: Forecast, promises: [Promise]) -> List<List<Lot>> {
+pub fn labels_of(forecast: Forecast, stocks: [Stock], promises: [Promise]) -> List<Labels> {
   seasons = forecast.project(recorded(forecast, promises))
-  List.filled_by(promises.size, at => {
-    season = seasons[promises[at].season - forecast.farm.blocks.season]
-    outlook.lots_for(forecast.farm, season, recorded(forecast, promises[..at]), promises[at].order)
-  })
+  var labeled = List.filled(promises.size, Labels {})
+  for at, promise in promises {
+    season = seasons[promise.season - forecast.farm.blocks.season]
+    earlier = recorded(forecast, promises[..at])
+    for lot in outlook.lots_for(forecast.farm, season, earlier, promise.order) {
+      labeled[at].add(lot, forecast.rates, stocks, promise.season)
+    }
+  }
+
+  labeled
 }
 
 // Returns the orders that orders.csv would have, with these promises added at its end.

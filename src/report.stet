@@ -2,8 +2,9 @@
 
 import unicode { Align }
 import ./farm { Farm }
+import ./labels { Labels }
 import ./orders { Order }
-import ./outlook { Forecast, Season }
+import ./outlook { Season }
 import ./promises { Limit, Margin, Promise }
 import ./rates { Rates, Source }
 import ./rounding { Step }
@@ -64,12 +65,12 @@ fn supply_table(farm: Farm, supplies: [Supply]) -> Text {
 }
 
 fn supply_row(farm: Farm, line: Supply) -> List<Text> {
-  claim if line.on_borrowed_growth > 0 {
-    has_label(result, line.on_borrowed_growth, " on borrowed growth")
+  claim if line.labels.on_borrowed_growth > 0 {
+    has_label(result, line.labels.on_borrowed_growth, " on borrowed growth")
   }
 
-  claim if line.on_assumed_growth > 0 {
-    has_label(result, line.on_assumed_growth, " on assumed growth")
+  claim if line.labels.on_assumed_growth > 0 {
+    has_label(result, line.labels.on_assumed_growth, " on assumed growth")
   }
 
   var row: List<Text> = [
@@ -78,17 +79,17 @@ fn supply_row(farm: Farm, line: Supply) -> List<Text> {
   ]
   counts = line.by_grade + [line.saleable(), line.ordered, line.short, line.unsold()]
   row += counts.map(number)
-  add_labels(edit row, line)
+  add_labels(edit row, line.labels)
   row
 }
 
-fn add_labels(edit row: List<Text>, line: Supply) {
-  if line.on_borrowed_growth > 0 {
-    row.push("{number(line.on_borrowed_growth)} on borrowed growth")
+fn add_labels(edit row: List<Text>, trees: Labels) {
+  if trees.on_borrowed_growth > 0 {
+    row.push("{number(trees.on_borrowed_growth)} on borrowed growth")
   }
 
-  if line.on_assumed_growth > 0 {
-    row.push("{number(line.on_assumed_growth)} on assumed growth")
+  if trees.on_assumed_growth > 0 {
+    row.push("{number(trees.on_assumed_growth)} on assumed growth")
   }
 }
 
@@ -183,15 +184,14 @@ fn source_label(source: Source, species: Str) -> Text {
   }
 }
 
-// The section that follows the report if buyers have made requests.
-pub fn answer(forecast: Forecast, stocks: [Stock], made: [Promise], margin: Margin) -> Text {
-  farm = forecast.farm
+// The section that follows the report if buyers have made requests. `labeled` has each promise's
+// labels, and `last` is the outlook's last season.
+pub fn answer(farm: Farm, made: [Promise], labeled: [Labels], margin: Margin, last: Int) -> Text {
   promised = made.sum(promise => promise.order.trees)
   asked = made.sum(promise => promise.asked)
   var lines = "REQUESTS: {promised.with_commas()} promised of {asked.with_commas()} asked"
   lines += if margin > 0 { ", with a margin of {margin}%\n" } else { "\n" }
 
-  last = farm.blocks.season + forecast.prospects.size - 1
   if farm.orders.any(order => order.trees > 0 and order.is_due_after(last)) {
     lines += "Orders after {last} aren't protected.\n"
   }
@@ -199,15 +199,11 @@ pub fn answer(forecast: Forecast, stocks: [Stock], made: [Promise], margin: Marg
   var rows: List<List<Text>> = [
     ["Buyer", "Species", "Size", "Grade", "Season", "Asked", "Promised", "Limited by"],
   ]
-  for at, sold in promises.lots_of(forecast, made) {
-    promise = made[at]
+  for at, promise in made {
     var row = order_cells(farm, promise.order)
     row += ["{promise.season}", number(promise.asked), number(promise.order.trees)]
     row.push(limit_label(promise.limit))
-    for _, line in supply.count_trees(farm, forecast.rates, stocks, promise.season, sold) {
-      add_labels(edit row, line)
-    }
-
+    add_labels(edit row, labeled[at])
     rows.push(row)
   }
 

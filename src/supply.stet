@@ -1,6 +1,7 @@
 // Adds up a season's trees and orders by species and size.
 
 import ./farm { Farm }
+import ./labels { Labels }
 import ./lots { Lot }
 import ./outlook { Fill, Product, Season }
 import ./rates { Rates, Source }
@@ -9,9 +10,7 @@ import ./stock { Stock }
 pub data Supply {
   product: Product,
   by_grade: List<Int>,
-  // The saleable trees whose height was projected with a rate that isn't their block's own.
-  on_borrowed_growth: Int = 0,
-  on_assumed_growth: Int = 0,
+  labels: Labels = Labels {},
   ordered: Int = 0,
   short: Int = 0,
 }
@@ -60,7 +59,7 @@ pub fn of_season(farm: Farm, rates: [Rates], stocks: [Stock], season: Season) ->
   supplies.values().sorted_by(supply => (supply.product.species, supply.product.size))
 }
 
-pub fn count_trees(
+fn count_trees(
   farm: Farm,
   rates: [Rates],
   stocks: [Stock],
@@ -95,12 +94,7 @@ pub fn count_trees(
     prove counts_grades(supply, farm, standing[..at])
     supply.by_grade[lot.grade] += lot.trees
     prove counts_grades(supply, farm, standing[..at + 1])
-    if year == stocks[lot.block].surveyed { continue }
-    match rates[lot.block].growth_source {
-      :own(_) => {}
-      :species(_) | :farm(_) => supply.on_borrowed_growth += lot.trees
-      :assumed => supply.on_assumed_growth += lot.trees
-    }
+    supply.labels.add(lot, rates, stocks, year)
   }
 
   supplies
@@ -131,7 +125,7 @@ spec fn is_labeled(
     standing,
     lot => grown_on(lot, rates, stocks, year) is some(:assumed),
   )
-  supply.on_borrowed_growth == borrowed and supply.on_assumed_growth == assumed
+  supply.labels.on_borrowed_growth == borrowed and supply.labels.on_assumed_growth == assumed
 }
 
 // The source of the growth that's in a lot's height. There's none in the year that it was measured.

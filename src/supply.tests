@@ -13,24 +13,24 @@ fn two_seasons(rows: Rows, growth_sources: [Source], loss_source: Source) -> Lis
 }
 
 // Returns the trees on borrowed and on assumed growth in each season, of one block's 1,000.
-fn labels(measured_in: Int, growth_source: Source, loss_source: Source) -> List<(Int, Int)> {
+fn labeled_trees(measured_in: Int, growth_source: Source, loss_source: Source) -> List<(Int, Int)> {
   two_seasons(Rows { samples: walk("A", measured_in, "6") }, [growth_source], loss_source)
-    .map(supplies => (supplies[0].on_borrowed_growth, supplies[0].on_assumed_growth))
+    .map(supplies => (supplies[0].labels.on_borrowed_growth, supplies[0].labels.on_assumed_growth))
 }
 
 test "the label follows the growth rate's source, whatever the loss rate's" {
   loss_source = each(Source.own(9), Source.species(9), Source.farm(9), Source.assumed)
-  expect labels(2027, :own(9), loss_source) == [(0, 0), (0, 0)]
-  expect labels(2027, :species(9), loss_source) == [(0, 0), (1000, 0)]
-  expect labels(2027, :farm(9), loss_source) == [(0, 0), (1000, 0)]
-  expect labels(2027, :assumed, loss_source) == [(0, 0), (0, 1000)]
+  expect labeled_trees(2027, :own(9), loss_source) == [(0, 0), (0, 0)]
+  expect labeled_trees(2027, :species(9), loss_source) == [(0, 0), (1000, 0)]
+  expect labeled_trees(2027, :farm(9), loss_source) == [(0, 0), (1000, 0)]
+  expect labeled_trees(2027, :assumed, loss_source) == [(0, 0), (0, 1000)]
 }
 
 test "a block that was last measured in an earlier year is labeled from the first season" {
-  expect labels(2026, :own(9), :own(9)) == [(0, 0), (0, 0)]
-  expect labels(2026, :species(9), :own(9)) == [(1000, 0), (1000, 0)]
-  expect labels(2026, :farm(9), :own(9)) == [(1000, 0), (1000, 0)]
-  expect labels(2026, :assumed, :own(9)) == [(0, 1000), (0, 1000)]
+  expect labeled_trees(2026, :own(9), :own(9)) == [(0, 0), (0, 0)]
+  expect labeled_trees(2026, :species(9), :own(9)) == [(1000, 0), (1000, 0)]
+  expect labeled_trees(2026, :farm(9), :own(9)) == [(1000, 0), (1000, 0)]
+  expect labeled_trees(2026, :assumed, :own(9)) == [(0, 1000), (0, 1000)]
 }
 
 test "a product's line adds up its blocks and its orders, and leaves out culls" {
@@ -47,12 +47,16 @@ test "a product's line adds up its blocks and its orders, and leaves out culls" 
     Supply {
       product: Product { species: 0, size: 0 },
       by_grade: [600, 100, 20],
-      on_borrowed_growth: 220,
+      labels: Labels { on_borrowed_growth: 220 },
       ordered: 650,
       short: 50,
     },
     Supply { product: Product { species: 0, size: 1 }, by_grade: [500, 0, 0] },
-    Supply { product: Product { species: 1, size: 0 }, by_grade: [6, 0, 0], on_assumed_growth: 6 },
+    Supply {
+      product: Product { species: 1, size: 0 },
+      by_grade: [6, 0, 0],
+      labels: Labels { on_assumed_growth: 6 },
+    },
     Supply { product: Product { species: 1, size: 1 }, by_grade: [0, 0, 0], ordered: 9, short: 9 },
   ]
 }
