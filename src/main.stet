@@ -13,8 +13,9 @@ import ./report
 import ./requests { Request }
 import ./rounding { Step }
 import ./sheet { Mistake }
-import ./stock { NothingMeasured }
+import ./stock
 import ./units { Height, Year }
+import ./surveys { NothingMeasured }
 
 // Projects a Christmas tree farm's saleable trees against its standing orders. FOLDER holds
 // plantings.csv, harvests.csv, samples.csv, grades.csv, sizes.csv and orders.csv.

@@ -1,6 +1,7 @@
 import ./fixtures { Rows, assumed_rates, sample_line, walk }
 import ./rates { Loss }
 import ./samples { Status }
+import ./surveys
 
 // Every block grows by 1 a year.
 fn stocks_of(rows: Rows, loss: Loss = 0) -> List<Stock> {
@@ -187,7 +188,7 @@ test "borrowed grades count every measured tree once, in whichever block" {
   expect stocks[4].summary() == [(0, 1, 40), (1, 1, 10), (3, 1, 50)]
 }
 
-expect stocks_of(Rows { samples: walk("A", 2027, "dead") }) fails NothingMeasured {}
+expect stocks_of(Rows { samples: walk("A", 2027, "dead") }) fails surveys.NothingMeasured {}
 
 type Feet = Int where 0 <= it <= 9
 type SampleYear = Int where 2024 <= it <= 2027
