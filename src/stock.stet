@@ -6,6 +6,7 @@ import ./farm { Farm }
 import ./lots { Lot }
 import ./outlook
 import ./rates { Rates }
+import ./removals
 import ./samples { Measurement, Tree }
 import ./units { Count, Length, Year }
 import ./surveys { Basis, Survey }
@@ -205,7 +206,8 @@ fn estimate_block(farm: Farm, at: Size, survey: Survey, rates: [Rates]) -> Stock
 
   // The trees that the survey's gone ones stood for are left out of both the stand and the records.
   var stand = lots.scaled(survey.lots, lots.count(survey.lots) + survey.gone.size, then.standing)
-  records = without_gone(block.harvests, survey, then.standing - lots.count(stand), unrecorded_dead)
+  found_gone = then.standing - lots.count(stand)
+  pending = removals.since(survey, block.harvests, unrecorded_dead, found_gone)
   spec expanded = stand
   spec same_year = block.harvests.filter(harvest => harvest.year == survey.year)
   spec new_deaths = max(same_year.sum(harvest => harvest.dead) - unrecorded_dead, 0)
@@ -228,22 +230,16 @@ fn estimate_block(farm: Farm, at: Size, survey: Survey, rates: [Rates]) -> Stock
       lots.total(stand) == max(then.standing - if year > survey.year { new_deaths } else { 0 }, 0)
     }
 
-    harvests = records.filter(harvest => harvest.year == year)
-    cut = harvests.sum(harvest => harvest.cut)
+    cut = removals.cut_in(pending, year)
     if cut > 0 and year >= last_finding {
       // Whatever the walks take off was gone by now, so this harvest can't have taken it.
-      to_come = records.filter(harvest => harvest.year >= year)
-      lots.thin(edit stand, now.standing + to_come.sum(harvest => harvest.cut + harvest.dead))
+      lots.thin(edit stand, now.standing + removals.total_from(pending, year))
     }
 
     cut_likeliest(edit stand, cut, farm)
 
-    // The survey year's write-off first covers the dead that the samples already took off.
-    written_off = harvests.sum(harvest => harvest.dead)
-    deaths = if year == survey.year { max(written_off - unrecorded_dead, 0) } else { written_off }
-
     // Recorded deaths are part of the year's losses, and not on top of them.
-    survivors = max(lots.count(stand) - deaths, 0)
+    survivors = max(lots.count(stand) - removals.dead_in(pending, year), 0)
     if year < farm.blocks.season { lots.pass_year(edit stand, rates) }
     lots.thin(edit stand, survivors)
   }
@@ -283,39 +279,6 @@ proof fn years_are_apart(harvests: [Harvest], year: Year) {
     <= harvests.sum(harvest => harvest.dead)
 
   if not harvests.is_empty() { years_are_apart(harvests[..harvests.size - 1], year) }
-}
-
-// The survey's gone trees stood for equal parts of `stood_for` trees. Returns the harvests less
-// each part, which comes out of the earliest years that its tree could be in.
-fn without_gone(
-  harvests: [Harvest],
-  survey: Survey,
-  stood_for: Count,
-  unrecorded_dead: Int,
-) -> List<Harvest> {
-  claim if survey.gone.is_empty() { result == harvests }
-
-  var records = copy harvests
-  by_year = List.filled_by(harvests.size, at => Size(at)).sorted_by(at => harvests[at].year)
-  for done, tree in survey.gone {
-    var left = stood_for * (done + 1) / survey.gone.size - stood_for * done / survey.gone.size
-    for at in by_year {
-      edit record = records[at]
-      if not tree.could_be_recorded_in(record.year) { continue }
-      if tree.status is :cut {
-        taken = min(left, record.cut)
-        record.cut -= taken
-        left -= taken
-      } else {
-        already_dead = if record.year == survey.year { unrecorded_dead } else { 0 }
-        taken = min(left, max(record.dead - already_dead, 0))
-        record.dead -= taken
-        left -= taken
-      }
-    }
-  }
-
-  records
 }
 
 // The records don't say which trees were cut, so this takes the saleable ones first and culls last,

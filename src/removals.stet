@@ -1,0 +1,63 @@
+// Works out what harvests.csv takes off a block since its survey. A cut or dead tree can be in the
+// samples too, so this leaves out those that the samples have already taken off.
+
+import ./blocks { Harvest }
+import ./samples { Tree }
+import ./surveys { Survey }
+import ./units { Count, Year }
+
+// The part of a year's harvest record that has yet to come off.
+pub data Removal { year: Year, cut: Count, dead: Count }
+
+// Returns the removals in order of year. The samples have taken off `unrecorded_dead` trees beyond
+// the write-offs before the survey, and the `found_gone` that the survey's gone trees stood for.
+pub fn since(
+  survey: Survey,
+  harvests: [Harvest],
+  unrecorded_dead: Int,
+  found_gone: Count,
+) -> List<Removal> {
+  // The survey year's write-off first covers the dead that the samples already took off.
+  same_year = harvests.filter(harvest => harvest.year == survey.year)
+  cut = same_year.sum(harvest => harvest.cut)
+  dead = max(same_year.sum(harvest => harvest.dead) - unrecorded_dead, 0)
+  var removals: List<Removal> = [Removal { year: survey.year, cut, dead }]
+
+  later = harvests.filter(harvest => harvest.year > survey.year).sorted_by(harvest => harvest.year)
+  for harvest in later {
+    removals.push(Removal { year: harvest.year, cut: harvest.cut, dead: harvest.dead })
+  }
+
+  // Each gone tree stood for an equal part.
+  for done, tree in survey.gone {
+    stood_for = found_gone * (done + 1) / survey.gone.size - found_gone * done / survey.gone.size
+    leave_out(edit removals, tree, stood_for)
+  }
+
+  removals
+}
+
+// Takes the trees that a gone one stood for out of the earliest years that it could be in.
+fn leave_out(edit removals: List<Removal>, tree: Tree, stood_for: Count) {
+  var left = stood_for
+  for edit removal in removals {
+    if not tree.could_be_recorded_in(removal.year) { continue }
+    edit recorded = if tree.status is :cut { removal.cut } else { removal.dead }
+    taken = min(left, recorded)
+    recorded -= taken
+    left -= taken
+  }
+}
+
+pub fn cut_in(removals: [Removal], year: Int) -> Int {
+  removals.filter(removal => removal.year == year).sum(removal => removal.cut)
+}
+
+pub fn dead_in(removals: [Removal], year: Int) -> Int {
+  removals.filter(removal => removal.year == year).sum(removal => removal.dead)
+}
+
+// Counts the cut and the dead of this year and every later one.
+pub fn total_from(removals: [Removal], year: Int) -> Int {
+  removals.filter(removal => removal.year >= year).sum(removal => removal.cut + removal.dead)
+}
