@@ -9,8 +9,9 @@ import ./units { Count, Year }
 // The part of a year's harvest record that has yet to come off.
 pub data Removal { year: Year, cut: Count, dead: Count }
 
-// Returns the removals in order of year. The samples have taken off `unrecorded_dead` trees beyond
-// the write-offs before the survey, and the `found_gone` that the survey's gone trees stood for.
+// Returns at most one removal for each year, in order. The samples have taken off `unrecorded_dead`
+// trees beyond the write-offs before the survey, and the `found_gone` that its gone trees stood
+// for.
 pub fn since(
   survey: Survey,
   harvests: [Harvest],
@@ -49,12 +50,8 @@ fn leave_out(edit removals: List<Removal>, tree: Tree, stood_for: Count) {
   }
 }
 
-pub fn cut_in(removals: [Removal], year: Int) -> Int {
-  removals.filter(removal => removal.year == year).sum(removal => removal.cut)
-}
-
-pub fn dead_in(removals: [Removal], year: Int) -> Int {
-  removals.filter(removal => removal.year == year).sum(removal => removal.dead)
+pub fn in_year(removals: [Removal], year: Year) -> Removal {
+  removals.first_where(removal => removal.year == year) else Removal { year, cut: 0, dead: 0 }
 }
 
 // Counts the cut and the dead of this year and every later one.

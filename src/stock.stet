@@ -1,15 +1,17 @@
 // Estimates the trees standing in each block at the outlook's first season.
 
+part proofs/stock
+
 import ./blocks { Block, Harvest }
 import ./census
 import ./farm { Farm }
 import ./lots { Lot }
 import ./outlook
 import ./rates { Rates }
-import ./removals
-import ./samples { Measurement, Tree }
-import ./units { Count, Length, Year }
+import ./removals { Removal }
+import ./samples { Tree }
 import ./surveys { Basis, Survey }
+import ./units { Count, Year }
 
 pub data Stock {
   lots: List<Lot>,
@@ -146,18 +148,6 @@ spec fn expands(stock: Stock, survey: Survey, farm: Farm, at: Int, rates: [Rates
     and if is_up_to_date(farm, at, survey.year) { is_in_proportion(stock.lots, survey.lots) }
 }
 
-// A lot with any stock has a share of the survey, whose lots count only the living.
-proof fn lots_are_of_living(stock: Stock, survey: Survey, farm: Farm, at: Size, rates: [Rates]) {
-  require at < farm.blocks.all.size, at < farm.samples.size
-  require surveys.is_survey_of(survey, at, farm.blocks.all[at], farm.samples[at])
-  require expands(stock, survey, farm, at, rates)
-  claim stands_for_living(stock, farm.samples[at], rates, farm.blocks.season)
-
-  prove every place, lot in survey.lots {
-    if stock.lots[place].trees > 0 { lot.trees > 0 }
-  }
-}
-
 // These are the sampled lots, with the same grades, after some years of growth.
 spec fn has_grown(stand: [Lot], sampled: [Lot], rates: [Rates], years: Int) -> Bool {
   stand.size == sampled.size and every at, lot in sampled {
@@ -197,73 +187,11 @@ fn estimate_block(farm: Farm, at: Size, survey: Survey, rates: [Rates]) -> Stock
   claim takes_deaths_off_once(result, farm.blocks.all[at], farm.samples[at], farm.blocks.season)
 
   block = farm.blocks.all[at]
-  harvests_then = block.harvests.filter(harvest => harvest.year < survey.year)
-  trees_then = farm.samples[at].filter_map(tree => tree.as_of(survey.year))
-  then = census.of_block(block.planted, harvests_then, trees_then, survey.year)
-  unrecorded_dead = then.dead - harvests_then.sum(harvest => harvest.dead)
-  now = census.of_block(block.planted, block.harvests, farm.samples[at], survey.year)
-  last_finding = samples.last_finding(farm.samples[at]) else survey.year
-
-  // The trees that the survey's gone ones stood for are left out of both the stand and the records.
-  var stand = lots.scaled(survey.lots, lots.count(survey.lots) + survey.gone.size, then.standing)
-  found_gone = then.standing - lots.count(stand)
-  pending = removals.since(survey, block.harvests, unrecorded_dead, found_gone)
-  spec expanded = stand
-  spec same_year = block.harvests.filter(harvest => harvest.year == survey.year)
-  spec new_deaths = max(same_year.sum(harvest => harvest.dead) - unrecorded_dead, 0)
-  spec is_only_written_off = survey.year == farm.blocks.season
-    and survey.gone.is_empty()
-    and same_year.sum(harvest => harvest.cut) == 0
-  prove is_within_shares(expanded, survey, block.planted)
-  prove unrecorded_dead >= 0
-  prove if is_up_to_date(farm, at, survey.year) { same_year.is_empty() }
-  for year in survey.year..farm.blocks.season + 1 {
-    invariant lots.is_part_of(stand, expanded)
-    invariant has_grown(
-      stand,
-      survey.lots,
-      rates,
-      max(min(year, farm.blocks.season) - survey.year, 0),
-    )
-    invariant if is_up_to_date(farm, at, survey.year) { stand == expanded }
-    invariant if is_only_written_off {
-      lots.total(stand) == max(then.standing - if year > survey.year { new_deaths } else { 0 }, 0)
-    }
-
-    cut = removals.cut_in(pending, year)
-    if cut > 0 and year >= last_finding {
-      // Whatever the walks take off was gone by now, so this harvest can't have taken it.
-      lots.thin(edit stand, now.standing + removals.total_from(pending, year))
-    }
-
-    cut_likeliest(edit stand, cut, farm)
-
-    // Recorded deaths are part of the year's losses, and not on top of them.
-    survivors = max(lots.count(stand) - removals.dead_in(pending, year), 0)
-    if year < farm.blocks.season { lots.pass_year(edit stand, rates) }
-    lots.thin(edit stand, survivors)
-  }
-
-  prove if is_up_to_date(farm, at, survey.year) { harvests_then == block.harvests }
-  spec is_last_walk = every tree in farm.samples[at] { tree.status_year <= survey.year }
-  prove if is_last_walk { trees_then == farm.samples[at] }
-  prove if is_up_to_date(farm, at, survey.year) { now == then }
-
-  // In an uncut block, the records since the survey lower its census only through the ceiling.
-  prove same_year.sum(harvest => harvest.cut) <= now.known_cut
-  prove harvests_then.sum(harvest => harvest.cut) <= now.known_cut
-  proof years_are_apart(block.harvests, survey.year)
-  prove if is_last_walk and now.known_cut == 0 { then.known_cut == 0 }
-  prove if is_last_walk and now.known_cut == 0 {
-    now.standing >= min(then.standing, block.planted - now.known_dead)
-  }
-
-  lots.thin(edit stand, now.standing)
-  prove lots.is_part_of(stand, expanded)
-  prove is_within_shares(stand, survey, block.planted)
-  prove if is_up_to_date(farm, at, survey.year) { stand == expanded }
+  trees = farm.samples[at]
+  start = expand(survey, block, trees)
+  now = census.of_block(block.planted, block.harvests, trees, survey.year)
   Stock {
-    lots: stand,
+    lots: replay(start, now.standing, farm, rates),
     basis: survey.basis,
     surveyed: survey.year,
     known_cut: now.known_cut,
@@ -272,13 +200,52 @@ fn estimate_block(farm: Farm, at: Size, survey: Survey, rates: [Rates]) -> Stock
   }
 }
 
-// One year's write-offs and the earlier ones are separate parts of the total.
-proof fn years_are_apart(harvests: [Harvest], year: Year) {
-  claim harvests.filter(harvest => harvest.year < year).sum(harvest => harvest.dead)
-      + harvests.filter(harvest => harvest.year == year).sum(harvest => harvest.dead)
-    <= harvests.sum(harvest => harvest.dead)
+// A block as it stood in the year of its survey, and what's known of the years since. The trees
+// that the survey's gone ones stood for are left out of both the lots and the removals.
+data Start { year: Year, lots: List<Lot>, removals: List<Removal>, last_finding: Year }
 
-  if not harvests.is_empty() { years_are_apart(harvests[..harvests.size - 1], year) }
+fn expand(survey: Survey, block: Block, trees: [Tree]) -> Start {
+  earlier = block.harvests.filter(harvest => harvest.year < survey.year)
+  trees_then = trees.filter_map(tree => tree.as_of(survey.year))
+  then = census.of_block(block.planted, earlier, trees_then, survey.year)
+  stand = lots.scaled(survey.lots, lots.count(survey.lots) + survey.gone.size, then.standing)
+  unrecorded_dead = then.dead - earlier.sum(harvest => harvest.dead)
+  found_gone = then.standing - lots.count(stand)
+  Start {
+    year: survey.year,
+    lots: stand,
+    removals: removals.since(survey, block.harvests, unrecorded_dead, found_gone),
+    last_finding: samples.last_finding(trees) else survey.year,
+  }
+}
+
+// Returns the lots in the first season, when the census leaves at most `standing` trees.
+fn replay(start: Start, standing: Count, farm: Farm, rates: [Rates]) -> List<Lot> {
+  spec season = farm.blocks.season
+  claim lots.total(result) <= standing and lots.is_part_of(result, start.lots)
+  claim has_grown(result, start.lots, rates, max(season - start.year, 0))
+
+  var stand = copy start.lots
+  for year in start.year..farm.blocks.season + 1 {
+    invariant lots.is_part_of(stand, start.lots)
+    invariant has_grown(stand, start.lots, rates, max(min(year, season) - start.year, 0))
+
+    removal = removals.in_year(start.removals, year)
+    if removal.cut > 0 and year >= start.last_finding {
+      // Whatever the walks take off was gone by now, so this harvest can't have taken it.
+      lots.thin(edit stand, standing + removals.total_from(start.removals, year))
+    }
+
+    cut_likeliest(edit stand, removal.cut, farm)
+
+    // Recorded deaths are part of the year's losses, and not on top of them.
+    survivors = max(lots.count(stand) - removal.dead, 0)
+    if year < farm.blocks.season { lots.pass_year(edit stand, rates) }
+    lots.thin(edit stand, survivors)
+  }
+
+  lots.thin(edit stand, standing)
+  stand
 }
 
 // The records don't say which trees were cut, so this takes the saleable ones first and culls last,

@@ -1,7 +1,7 @@
 import ./fixtures { Rows, assumed_rates, sample_line, walk }
 import ./rates { Loss }
 import ./samples { Status }
-import ./surveys
+import ./units { Length }
 
 // Every block grows by 1 a year.
 fn stocks_of(rows: Rows, loss: Loss = 0) -> List<Stock> {
