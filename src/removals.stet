@@ -10,14 +10,15 @@ import ./units { Count, Year }
 pub data Removal { year: Year, cut: Count, dead: Count }
 
 // Returns at most one removal for each year, in order. The samples have taken off `unrecorded_dead`
-// trees beyond the write-offs before the survey, and the `found_gone` that its gone trees stood
-// for.
+// beyond the write-offs before the survey, and `found_gone` for the survey's gone trees.
 pub fn since(
   survey: Survey,
   harvests: [Harvest],
   unrecorded_dead: Int,
   found_gone: Count,
 ) -> List<Removal> {
+  claim if survey.gone.is_empty() { begins_with(result, harvests, survey.year, unrecorded_dead) }
+
   // The survey year's write-off first covers the dead that the samples already took off.
   same_year = harvests.filter(harvest => harvest.year == survey.year)
   cut = same_year.sum(harvest => harvest.cut)
@@ -36,6 +37,15 @@ pub fn since(
   }
 
   removals
+}
+
+// The first removal has all of this year's cut, and its write-off beyond `covered`.
+pub spec fn begins_with(removals: [Removal], harvests: [Harvest], year: Int, covered: Int) -> Bool {
+  recorded = harvests.filter(harvest => harvest.year == year)
+  removals.first() is some(first)
+    and first.year == year
+    and first.cut == recorded.sum(harvest => harvest.cut)
+    and first.dead == max(recorded.sum(harvest => harvest.dead) - covered, 0)
 }
 
 // Takes the trees that a gone one stood for out of the earliest years that it could be in.

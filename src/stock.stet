@@ -3,7 +3,7 @@
 part proofs/stock
 
 import ./blocks { Block, Harvest }
-import ./census
+import ./census { Census }
 import ./farm { Farm }
 import ./lots { Lot }
 import ./outlook
@@ -190,8 +190,11 @@ fn estimate_block(farm: Farm, at: Size, survey: Survey, rates: [Rates]) -> Stock
   trees = farm.samples[at]
   start = expand(survey, block, trees)
   now = census.of_block(block.planted, block.harvests, trees, survey.year)
+  stand = replay(start, now.standing, farm, rates)
+  proof fewer_are_within_shares(stand, start.lots, survey, block.planted)
+  proof if is_last_walk(survey, trees) { start_fits_census(start, now, block, trees) }
   Stock {
-    lots: replay(start, now.standing, farm, rates),
+    lots: stand,
     basis: survey.basis,
     surveyed: survey.year,
     known_cut: now.known_cut,
@@ -205,8 +208,12 @@ fn estimate_block(farm: Farm, at: Size, survey: Survey, rates: [Rates]) -> Stock
 data Start { year: Year, lots: List<Lot>, removals: List<Removal>, last_finding: Year }
 
 fn expand(survey: Survey, block: Block, trees: [Tree]) -> Start {
+  claim is_start_of(result, survey, block.planted)
+  claim if is_last_walk(survey, trees) { starts_from_census(result, block, trees) }
+
   earlier = block.harvests.filter(harvest => harvest.year < survey.year)
   trees_then = trees.filter_map(tree => tree.as_of(survey.year))
+  prove if is_last_walk(survey, trees) { trees_then == trees }
   then = census.of_block(block.planted, earlier, trees_then, survey.year)
   stand = lots.scaled(survey.lots, lots.count(survey.lots) + survey.gone.size, then.standing)
   unrecorded_dead = then.dead - earlier.sum(harvest => harvest.dead)
@@ -224,11 +231,21 @@ fn replay(start: Start, standing: Count, farm: Farm, rates: [Rates]) -> List<Lot
   spec season = farm.blocks.season
   claim lots.total(result) <= standing and lots.is_part_of(result, start.lots)
   claim has_grown(result, start.lots, rates, max(season - start.year, 0))
+  claim if only_write_off(start, season) is some(dead) {
+    is_thinned_to(result, start.lots, min(max(lots.total(start.lots) - dead, 0), standing))
+  }
 
   var stand = copy start.lots
   for year in start.year..farm.blocks.season + 1 {
     invariant lots.is_part_of(stand, start.lots)
     invariant has_grown(stand, start.lots, rates, max(min(year, season) - start.year, 0))
+    invariant if only_write_off(start, season) is some(dead) {
+      is_thinned_to(
+        stand,
+        start.lots,
+        max(lots.total(start.lots) - if year > season { dead } else { 0 }, 0),
+      )
+    }
 
     removal = removals.in_year(start.removals, year)
     if removal.cut > 0 and year >= start.last_finding {
