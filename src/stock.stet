@@ -191,7 +191,6 @@ fn estimate_block(farm: Farm, at: Size, survey: Survey, rates: [Rates]) -> Stock
   start = expand(survey, block, trees)
   now = census.of_block(block.planted, block.harvests, trees, survey.year)
   stand = replay(start, now.standing, farm, rates)
-  proof fewer_are_within_shares(stand, start.lots, survey, block.planted)
   proof if is_last_walk(survey, trees) { start_fits_census(start, now, block, trees) }
   Stock {
     lots: stand,

@@ -21,11 +21,6 @@ spec fn is_start_of(start: Start, survey: Survey, planted: Int) -> Bool {
     and if survey.gone.is_empty() { is_in_proportion(start.lots, survey.lots) }
 }
 
-proof fn fewer_are_within_shares(fewer: [Lot], stand: [Lot], survey: Survey, planted: Int) {
-  require is_within_shares(stand, survey, planted), lots.is_part_of(fewer, stand)
-  claim is_within_shares(fewer, survey, planted)
-}
-
 // Returns how many trees are written off, if that's all that happens after the start.
 spec fn only_write_off(start: Start, season: Int) -> Int? {
   first = try start.removals.first()
