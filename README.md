@@ -1,7 +1,12 @@
 # treecrop
 
-Expands a Christmas tree farm's sample rows into saleable trees by species, height and grade, and
-projects which coming seasons will run short against standing orders.
+treecrop is a command for Christmas tree growers, whose wholesale buyers want commitments in summer,
+long before every tree could be inspected. You give it your planting and harvest records, a few
+sampled rows and your standing orders. It estimates your saleable trees by species, height and grade,
+and shows which coming seasons will run short.
+
+## Running it
+From the top of this project, build the program and run it on the farm in example/:
 
     stet build
     tmp/main example --from 2027
@@ -19,12 +24,9 @@ the rates that it used. Here is part of it:
     Short order           Species     Size    Grade  Ordered  Short
     Valley Garden Center  Fraser fir  7-8 ft  No. 1      350    252
 
-Unsold trees aren't necessarily spare, since later seasons count on them. Before you commit to a
-buyer, ask with `--requests`, as under "Answering buyers" below.
-
 | Option | Meaning |
 |-|-|
-| `--from YEAR` | The first season. The default is this year. Orders before it take no trees, so record those seasons' harvests first. The report names any, from your latest samples on, that have orders and no cut. |
+| `--from YEAR` | The first season. The default is this year. |
 | `--seasons N` | How many seasons to project. The default is 5. |
 | `--min-trees N` | The fewest trees measured again that a rate is learned from. The default is 10. |
 | `--assume-growth HEIGHT`, `--assume-loss PERCENT` | Yearly rates to use if the whole farm has too few such trees, as in your first year of sampling. |
@@ -35,25 +37,41 @@ buyer, ask with `--requests`, as under "Answering buyers" below.
 It exits with 0 after a report, even one with shortages, 1 if the records are mistaken or too thin,
 2 for a bad option or an unreadable file, and 3 if the report couldn't be written.
 
-## Round numbers
-The stock table comes from a few sampled rows, so its figures aren't counts. To hand it to a bank or
-an insurer, round them:
+## The farm's folder
+Copy example/ to start. Every column below has to be there. Others are ignored, but no two may have
+the same name. Cells in the columns in brackets may be blank. Use any one unit for heights, with up
+to two decimal places.
 
-    tmp/main example --from 2027 --round 100
+| File | Columns | A line is |
+|-|-|-|
+| plantings.csv | block, species, year, trees, [height] | One species planted in one year. Give a replanting its own block name. |
+| harvests.csv | block, year, [cut], [dead] | Trees cut or written off, after that year's samples. |
+| samples.csv | block, year, row, tree, [status], [height], [defects] | One planting position in one summer. Status is `alive` (or blank, and it then needs a height), `dead` or `cut`. Put `;` between defects. |
+| grades.csv | grade, [defects] | A grade, best first, and the defects that put a tree in it. A last grade called `cull` is never sold. |
+| sizes.csv | size, from, [below] | The heights that are sold as one size. |
+| orders.csv | buyer, species, size, grade, trees, [first], [last] | Trees wanted in each season from first to last, at that grade or better. List your own retail sales too. |
 
-    ESTIMATED STOCK IN 2027, rounded to 100 trees
-    Block    Species      Planted  Cut  Known dead  Standing  Saleable  Height  Based on
-    Ridge    Fraser fir     2,400  500          65     1,400     1,200    6.73  15 trees in 2027
-    Barn     Fraser fir     2,000    -          91     1,800       800    5.82  21 trees in 2027
-    ...
+A *walk* is one row's lines in one year. List every position, dead trees and stumps included, and keep
+the same row and tree numbers from year to year. Rates are learned from the trees that you visit again.
+A block with too few borrows from its species, or else from the whole farm. NOTES.md has the method.
 
-Standing and Saleable go to the nearest multiple, with halves going up, and zero is a dash. But a
-block never shows more trees than Planted less Cut and Known dead, so where the nearest multiple
-would be more, you get the one below. The example's Road has 1,456 standing, of 1,500 planted and
-44 known dead, so it shows 1,400.
+A harvest is taken from the trees that were saleable in its year, then from the others, and from culls
+last. Within each of those, it takes the tallest first.
 
-The other columns aren't rounded. The season tables and the answers to requests are still worked out
-from the unrounded stock, and shown to the tree.
+A block's latest measurements are those of the latest year that measured a tree you haven't since
+found cut or dead. When you do find one of that year's trees cut or dead, the trees that it stood for
+go with it. A harvest or write-off that it could be in takes those first, so they come off once. A
+harvest in the year that you found stumps, or later, comes off on top of their share.
+
+A death that you'd found by the time of a block's latest measurements comes off once, if it's written
+off in that year or before.
+
+Four patterns would mislead the report, so they're refused by file and line, like any other mistake:
+- A walk along a row that skips over half of the trees that its previous walk found alive, or skips
+  any of them and lists no living tree. You may leave a whole row unwalked in any year.
+- A living tree over five times the median height in its block that year, such as 65 for 6.5.
+- More trees measured alive in a block in one year than earlier years' cut and dead leave standing.
+- A block with more trees cut than planted, counting sampled stumps that can't be in its harvests.
 
 ## Answering buyers
 List the requests in a file, with the buyer who matters most at the top. It has the columns of
@@ -76,8 +94,10 @@ The report is the same as before, and the answer follows it:
     Big Box            Fraser fir   6-7 ft  No. 2      2027  1,000         -  only 116 to spare
     Rotary Club        Fraser fir   6-7 ft  No. 2      2029    200         -  Valley Garden Center in 2030
 
-Each promise is the most trees that can be filled in full while no order or earlier promise gets
-fewer, in any season of the outlook. To protect later orders too, raise `--seasons`.
+Each promise is the most trees, up to those asked, that can be filled in full while no order or
+earlier promise gets fewer, in any season of the outlook. An order that's already short may stay as
+short. With a margin, the same has to hold with every order and promise that much larger, rounded up.
+If that leaves fewer than `least`, none are promised.
 
 | Limited by | Meaning |
 |-|-|
@@ -99,46 +119,65 @@ orders.csv, in the order shown, with its season as both `first` and `last`:
 If a buyer takes fewer, write the smaller number. Then take those requests out of their file, or the
 next run will answer them again, on top of what you've recorded.
 
-## The farm's folder
-Copy example/ to start. Every column below has to be there. Others are ignored, but no two may have
-the same name. Cells in the columns in brackets may be blank. Use any one unit for heights, with up
-to two decimal places.
+## Round numbers
+The stock table comes from a few sampled rows, so its figures aren't counts. To hand it to a bank or
+an insurer, round them:
 
-| File | Columns | A line is |
-|-|-|-|
-| plantings.csv | block, species, year, trees, [height] | One species planted in one year. Give a replanting its own block name. |
-| harvests.csv | block, year, [cut], [dead] | Trees cut or written off, after that year's samples. |
-| samples.csv | block, year, row, tree, [status], [height], [defects] | One planting position in one summer. Status is `alive` (or blank, and it then needs a height), `dead` or `cut`. Put `;` between defects. |
-| grades.csv | grade, [defects] | A grade, best first, and the defects that put a tree in it. A last grade called `cull` is never sold. |
-| sizes.csv | size, from, [below] | The heights that are sold as one size. |
-| orders.csv | buyer, species, size, grade, trees, [first], [last] | Trees wanted in each season from first to last, at that grade or better. List your own retail sales too. |
+    tmp/main example --from 2027 --round 100
 
-Choose typical rows, list every position in them, dead trees and stumps included, and keep the same
-row and tree numbers from year to year. Rates are learned from the trees that you visit again. A
-block with too few borrows from its species, or else from the whole farm. NOTES.md has the method.
+    ESTIMATED STOCK IN 2027, rounded to 100 trees
+    Block    Species      Planted  Cut  Known dead  Standing  Saleable  Height  Based on
+    Ridge    Fraser fir     2,400  500          65     1,400     1,200    6.73  15 trees in 2027
+    Barn     Fraser fir     2,000    -          91     1,800       800    5.82  21 trees in 2027
+    ...
 
-harvests.csv doesn't say which trees you cut. A harvest is taken from the trees that were saleable in
-its year, tallest first, and then from the tallest of the others, with culls last. That's a guess
-until you measure the block again.
+Standing and Saleable go to the nearest multiple, with halves going up, and zero is a dash. But a
+block never shows more trees than Planted less Cut and Known dead, so where the nearest multiple
+would be more, you get the one below. The example's Road has 1,456 standing, of 1,500 planted and
+44 known dead, so it shows 1,400.
 
-A block's latest measurements are those of the latest year that measured a tree you haven't since
-found cut or dead. When you do find one of that year's trees cut or dead, the trees that it stood for
-go with it. A harvest or write-off that it could be in takes those first, so they come off once. A
-harvest in the year that you found stumps, or later, comes off on top of their share.
+The other columns aren't rounded. The season tables and the answers to requests are still worked out
+from the unrounded stock, and shown to the tree.
 
-A block whose sampled trees are all dead or cut has no stock, and its "Based on" reads
-`no sampled tree is left`. If trees do stand there, sample another row.
+## Limits
+The figures are estimates with no margin of error, and are only as good as the rows that you sample.
+Choose typical rows, and use `--margin` to hold some trees back.
 
-A death that you'd found by the time of a block's latest measurements comes off once, if it's written
-off in that year or before. If it's written off in a later year, it comes off twice until you measure
-the block again.
+These limits come from the samples:
+- Leaving a dead row unwalked, or a walk's dead trees unlisted, overstates the stock. Walk the same
+  rows each time, even one that has died, and list every position in them.
+- Walking only the row that died can give a loss of 100%, which other blocks borrow. Walk the living
+  rows in the same summer.
+- Grown blocks can borrow seedlings' losses too. Check each loss's source in the table of rates, and
+  measure at least `--min-trees` trees again in a block to give it rates of its own.
+- A block can fall back on measurements that are years old, and only "Based on" shows it. Check the
+  year in that column, and measure the block again if it's old.
+- A block whose sampled trees are all dead or cut has no stock, and its "Based on" reads
+  `no sampled tree is left`. If trees do stand there, sample another row.
 
-These would give a wrong report, so they're refused by file and line, like any other mistake:
-- A walk along a row that skips over half of the trees that its previous walk found alive, or skips
-  any of them and lists no living tree. You may leave a whole row unwalked in any year.
-- A living tree over five times the median height in its block that year, such as 65 for 6.5.
-- More trees measured alive in a block in one year than earlier years' cut and dead leave standing.
-- A block with more trees cut than planted, counting sampled stumps that can't be in its harvests.
+These come from the other records:
+- harvests.csv doesn't say which trees you cut, so the trees that a harvest takes are a guess. Measure
+  the block again the next summer.
+- A death that you'd found by the time of a block's latest measurements comes off twice if it's
+  written off in a later year. Write it off in the year that you find it, or measure the block again.
+- Only a grade called `cull` is held back, so `Culls` is sold. Put every defect that you won't sell in
+  a last grade called `cull`.
+- Ditto marks (`"`) typed by hand can swallow a line, since CSV reads all that's between two of them
+  as one cell. Write each name out in full.
+- A harvest line that's pasted twice counts twice. Check the stock table's Cut against your own totals.
+
+These affect what you commit to:
+- Orders before the first season take no trees. The report warns of the years, from your latest
+  samples on, that have orders and no cut, but a later sample or a cut in any block can silence that
+  warning. Record every past season's harvest before you run it.
+- Unsold trees aren't necessarily spare, since later seasons count on them. Ask with `--requests`
+  before you commit to a buyer.
+- A promise doesn't protect orders after the outlook's last season. Raise `--seasons` to cover them.
+- A large `--round` can hide most of a block, and the table doesn't mark the figures that had to go
+  down. Choose a number that's small beside your smallest block.
+
+Years have four digits, counts go up to a billion, heights to 100,000, and `--seasons` to 100. A larger
+number is refused, so check it for a slip.
 
 ## What's proved, and what's tested
 These rules are proved for any run that finishes, apart from what's called only tested. A *group* is
@@ -206,5 +245,3 @@ The proofs also leave these to the tests:
 
 Overflow and indexes are checked at run time, and package.stet lets the program read files but never
 write one.
-
-The figures are estimates with no margin of error, and are only as good as the rows that you sample.
